@@ -1,0 +1,83 @@
+// The geometry of a stack of grids: which cells, arrows and diagonals it has.
+
+pub const max_side = 12
+
+pub type Side = Int where 1 <= it <= max_side
+pub type FirstPage = Int where 0 <= it <= 2
+
+// Everything outside the grid is zero.
+pub data Shape { columns: Side, rows: Side, first_page: FirstPage = 2 }
+
+// Column p and row q of one page, counted from the bottom left.
+pub data Cell { page: Int, p: Int, q: Int }
+
+// One of the numbers that can be typed or deduced. An arrow is named by the cell that it leaves,
+// and a total is what survives on the diagonal p + q = n.
+pub type Quantity = dimension(Cell) | rank(Cell) | total(n: Int)
+
+// On page r, an arrow runs r cells right and r - 1 cells down.
+pub fn Cell.target(self) -> Cell { Cell { page: @page, p: @p + @page, q: @q - @page + 1 } }
+
+pub fn Cell.source(self) -> Cell { Cell { page: @page, p: @p - @page, q: @q + @page - 1 } }
+
+pub fn Cell.on_page(self, page: Int) -> Cell { Cell { ..self, page } }
+
+// The page E∞, by which every arrow is too long for the grid.
+pub fn Shape.last_page(self) -> Int {
+  claim @first_page < result <= max_side
+
+  max(@first_page, min(@columns - 1, @rows)) + 1
+}
+
+pub fn Shape.diagonal_count(self) -> Int { @columns + @rows - 1 }
+
+pub fn Shape.has_cell(self, cell: Cell) -> Bool {
+  @first_page <= cell.page <= @last_page() and 0 <= cell.p < @columns and 0 <= cell.q < @rows
+}
+
+pub fn Shape.has_arrow_from(self, cell: Cell) -> Bool {
+  // Stopping at the last page leaves out no arrow.
+  claim if result { cell.page < @last_page() }
+
+  @has_cell(cell) and @has_cell(cell.target())
+}
+
+pub fn Shape.has(self, quantity: Quantity) -> Bool {
+  match quantity {
+    :dimension(cell) => @has_cell(cell)
+    :rank(cell) => @has_arrow_from(cell)
+    :total(n) => 0 <= n < @diagonal_count()
+  }
+}
+
+// A page's cells in reading order, from the top left.
+pub fn Shape.cells(self, page: Int) -> List<Cell> {
+  claim every q in 0..@rows {
+    every p in 0..@columns { result.has(Cell { page, p, q }) }
+  }
+
+  var cells = List<Cell>()
+  for q in reverse 0..@rows {
+    for p in 0..@columns { cells.push(Cell { page, p, q }) }
+  }
+
+  cells
+}
+
+pub fn Shape.diagonal(self, page: Int, n: Int) -> List<Cell> {
+  List.filled_by(@columns, p => Cell { page, p, q: n - p }).filter(cell => @has_cell(cell))
+}
+
+pub fn Shape.quantities(self) -> List<Quantity> {
+  var quantities = List<Quantity>()
+  for page in @first_page..=@last_page() {
+    for cell in @cells(page) {
+      if @has_arrow_from(cell) { quantities.push(:rank(cell)) }
+      quantities.push(:dimension(cell))
+    }
+  }
+
+  for n in 0..@diagonal_count() { quantities.push(:total(n)) }
+
+  quantities
+}

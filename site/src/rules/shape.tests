@@ -1,0 +1,20 @@
+expect Cell { page: 2, p: 0, q: 1 }.target() == Cell { page: 2, p: 2, q: 0 }
+expect Cell { page: 4, p: 1, q: 5 }.target() == Cell { page: 4, p: 5, q: 2 }
+expect Cell { page: 0, p: 1, q: 1 }.target() == Cell { page: 0, p: 1, q: 2 }
+expect Cell { page: 3, p: 4, q: 0 }.source() == Cell { page: 3, p: 1, q: 2 }
+
+expect Shape { columns: 3, rows: 2 }.last_page() == 3
+expect Shape { columns: 12, rows: 4 }.last_page() == 5
+expect Shape { columns: 4, rows: 12 }.last_page() == 4
+expect Shape { columns: 1, rows: 1 }.last_page() == 3
+
+test "a diagonal is cut off by the edges of the grid" {
+  cells = Shape { columns: 4, rows: 2 }.diagonal(2, 3)
+  expect cells.map(cell => (cell.p, cell.q)) == [(2, 1), (3, 0)]
+}
+
+test "a 3 by 2 grid has two pages of six cells, one arrow and four totals" {
+  shape = Shape { columns: 3, rows: 2 }
+  expect Set.of(shape.quantities()).size == 17
+  expect shape.quantities().all(quantity => shape.has(quantity))
+}
