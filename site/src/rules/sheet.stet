@@ -1,0 +1,29 @@
+// A sheet is all that its author has typed. Nothing that's deduced is ever stored in it.
+import ./range { Range }
+import ./sequence { Values, is_sequence, value }
+import ./shape { Quantity, Shape }
+
+pub type Ranges = Map<Quantity, Range>
+
+pub data Sheet { title: Text = "", shape: Shape, entries: Ranges = Map() }
+
+pub spec fn are_within(ranges: Ranges, values: Values) -> Bool {
+  every quantity, range in ranges { range.has(value(values, quantity)) }
+}
+
+// Whether these values are a spectral sequence that agrees with every entry.
+pub spec fn Sheet.allows(self, values: Values) -> Bool {
+  is_sequence(@shape, values) and are_within(@entries, values)
+}
+
+pub fn range_in(ranges: Ranges, quantity: Quantity) -> Range { ranges.get(quantity) else Range {} }
+
+// The same sheet with just these of its entries.
+pub fn Sheet.keeping(self, kept: [Quantity]) -> Sheet {
+  claim result.shape == @shape
+  claim every quantity: Quantity {
+    result.entries.get(quantity) == (if kept.has(quantity) { @entries.get(quantity) } else { none })
+  }
+
+  Sheet { ..self, entries: @entries.filter((quantity, _) => kept.has(quantity)) }
+}
