@@ -15,6 +15,15 @@ pub data Cell { page: Int, p: Int, q: Int }
 // and a total is what survives on the diagonal p + q = n.
 pub type Quantity = dimension(Cell) | rank(Cell) | total(n: Int)
 
+// Dimensions sort before ranks, and those before totals.
+pub fn Quantity.order(self) -> (Int, Int, Int, Int) {
+  match self {
+    :dimension(cell) => (0, cell.page, cell.p, cell.q)
+    :rank(cell) => (1, cell.page, cell.p, cell.q)
+    :total(n) => (2, n, 0, 0)
+  }
+}
+
 // On page r, an arrow runs r cells right and r - 1 cells down.
 pub fn Cell.target(self) -> Cell { Cell { page: @page, p: @p + @page, q: @q - @page + 1 } }
 
