@@ -34,6 +34,30 @@ pub fn Range.within(self, other: Range) -> Range {
   Range { low: max(@low, other.low), high }
 }
 
+pub fn Range.is_above(self, other: Range) -> Bool { other.high is some(high) and @low > high }
+
+pub fn Range.plus(self, other: Range) -> Range {
+  claim every a: Int {
+    every b: Int {
+      if @has(a) and other.has(b) { result.has(a + b) }
+    }
+  }
+
+  high = if (@high, other.high) is (some(a), some(b)) { Count.of(a + b) } else { none }
+  Range { low: min(@low + other.low, max_count), high }
+}
+
+pub fn Range.minus(self, other: Range) -> Range {
+  claim every a: Int {
+    every b: Int {
+      if @has(a) and other.has(b) and a >= b { result.has(a - b) }
+    }
+  }
+
+  low = if other.high is some(most) { max(@low - most, 0) } else { 0 }
+  Range { low, high: if @high is some(high) { max(high - other.low, 0) } else { none } }
+}
+
 pub fn Range.text(self) -> Text {
   match (@low, @high) {
     (0, none) => "?"
