@@ -1,0 +1,55 @@
+// The page's state: the sheet, and which part of it is being looked at.
+import widgets/toasts
+import ./rules/examples { Example }
+import ./rules/shape { Cell, Quantity }
+import ./rules/solver { solve }
+import ./rules/typing { max_entry, read_range }
+import ./wording
+
+pub var sheet = Example.two_hopfs.sheet()
+pub live shape = @sheet.shape
+pub live solution = solve(@sheet)
+pub live culprits = @solution.culprits()
+
+var chosen_page = 0
+var chosen: Quantity? = none
+
+// The grid can change under what was chosen, so these keep to what it has now.
+pub live page = @chosen_page.clamp(@shape.first_page, @shape.last_page())
+pub live selected: Quantity? = if @chosen is some(it) and @shape.has(it) { it } else { none }
+
+pub fn turn_to(number: Int) { @chosen_page = number }
+
+pub fn select(quantity: Quantity) {
+  @chosen = quantity
+  if quantity is :dimension(cell) | :rank(cell) { @chosen_page = cell.page }
+}
+
+// Takes what was typed into a field. A blank one erases the entry.
+pub fn enter(quantity: Quantity, text: Str) {
+  if text.is_blank() {
+    @sheet.entries.swap_remove(quantity)
+  } else if read_range(text) is some(range) {
+    @sheet.entries[quantity] = range
+  } else {
+    advice = "Type a whole number up to {max_entry}, or a range such as 1-3 or >=2."
+    toasts.show("{wording.name(@shape, quantity)} wasn't changed. {advice}", kind: :warning)
+  }
+}
+
+// A cell that's typed as 0 stays empty, even while a contradiction holds up all deduction.
+pub fn is_empty(cell: Cell) -> Bool {
+  for earlier in @shape.first_page..=cell.page {
+    if @solution.range(:dimension(cell.on_page(earlier))).is_zero() { return true }
+  }
+
+  false
+}
+
+// The arrows worth drawing on a page, by the cells that they leave.
+pub fn arrows_on(number: Int) -> List<Cell> {
+  @shape.cells(number).filter(cell => {
+    is_wanted = @sheet.entries.has(:rank(cell)) or @selected == Quantity.rank(cell)
+    @shape.has_arrow_from(cell) and (is_wanted or not (is_empty(cell) or is_empty(cell.target())))
+  })
+}

@@ -1,0 +1,107 @@
+// One page of the spectral sequence. Its fields lie over a drawing of its axes and arrows.
+import ../desk
+import ../rules/shape { Cell }
+import ./field { Field, standing }
+
+// These are in the drawing's own units. A cell's box is smaller than its step, to leave a gap.
+const step_x = 100.0
+const step_y = 76.0
+const margin = 36.0
+const box_reach_x = 32.0
+const box_reach_y = 24.0
+
+type Point { x: F64, y: F64 }
+
+live width = margin + step_x * F64(desk.shape.columns)
+live height = margin + step_y * F64(desk.shape.rows)
+
+fn center(cell: Cell) -> Point {
+  Point {
+    x: margin + step_x * (F64(cell.p) + 0.5),
+    y: step_y * (F64(desk.shape.rows - cell.q) - 0.5),
+  }
+}
+
+// The point that's a fraction of the way along the arrow from a cell.
+fn along(cell: Cell, fraction: F64) -> Point {
+  (from, to) = (center(cell), center(cell.target()))
+  Point { x: from.x + (to.x - from.x) * fraction, y: from.y + (to.y - from.y) * fraction }
+}
+
+// The fraction of an arrow that the box at each end covers.
+fn covered(cell: Cell) -> F64 {
+  across = step_x * F64(cell.page) / box_reach_x
+  down = step_y * F64((cell.page - 1).abs()) / box_reach_y
+  1.0 / max(across, down)
+}
+
+live lit_diagonal: Int? = match desk.selected {
+  some(:total(n)) => n
+  some(:dimension(cell)) => cell.p + cell.q
+  else => none
+}
+
+pub view Board() {
+  live cells = desk.shape.cells(desk.page)
+  live arrows = desk.arrows_on(desk.page)
+
+  <div class="board-scroller">
+    <div class="board" style.min-width="{@width * 0.68}px" style.max-width="{@width * 1.1}px">
+      <svg viewBox="0 0 {@width} {@height}" aria-hidden="true">
+        for cell in @cells key (cell.p, cell.q) { <Square cell={cell}/> }
+        <Axes/>
+        for cell in @arrows key (cell.page, cell.p, cell.q) { <Arrow cell={cell}/> }
+      </svg>
+      for cell in @cells key (cell.page, cell.p, cell.q) {
+        <Pinned at={center(cell)} class="cell"><Field quantity={:dimension(cell)}/></Pinned>
+      }
+      // An arrow's middle always falls in a gap between two cells, and no two arrows share one.
+      for cell in @arrows key (cell.page, cell.p, cell.q) {
+        <Pinned at={along(cell, 0.5)} class="rank"><Field quantity={:rank(cell)}/></Pinned>
+      }
+    </div>
+  </div>
+}
+
+view Pinned(at: Point, children: view(), ...div) {
+  <div style.left="{at.x / @width * 100.0}%" style.top="{at.y / @height * 100.0}%" ...>
+    children()
+  </div>
+}
+
+view Square(cell: Cell) {
+  <rect
+    class="square"
+    class.lit={@lit_diagonal == cell.p + cell.q}
+    x="{center(cell).x - step_x / 2.0}"
+    y="{center(cell).y - step_y / 2.0}"
+    width="{step_x}"
+    height="{step_y}"
+  />
+}
+
+view Axes() {
+  <path class="axis" d="M {margin} 0 V {@height - margin} H {@width}"/>
+  for p in 0..desk.shape.columns {
+    <text x="{center(Cell { page: 0, p, q: 0 }).x}" y="{@height - 16.0}">"{p}"</text>
+  }
+  for q in 0..desk.shape.rows {
+    <text x="18" y="{center(Cell { page: 0, p: 0, q }).y}">"{q}"</text>
+  }
+  <text class="letter" x="18" y="8">"q"</text>
+  <text class="letter" x="{@width - 8.0}" y="{@height - 18.0}">"p"</text>
+}
+
+view Arrow(cell: Cell) {
+  live from = along(cell, covered(cell))
+  live to = along(cell, 1.0 - covered(cell))
+  live degrees = (@to.y - @from.y).atan2(@to.x - @from.x).to_degrees()
+
+  <g class="arrow {standing(desk.solution.range(:rank(cell))).name}">
+    <path
+      class="shaft"
+      d="M {@from.x.round()} {@from.y.round()} L {@to.x.round()} {@to.y.round()}"
+    />
+    <path d="M -10 -5 L 0 0 L -10 5" transform="translate({@to.x} {@to.y}) rotate({@degrees})"/>
+  </g>
+}

@@ -1,0 +1,70 @@
+// The box in which one number is typed, and in which what's deduced about it shows.
+import ../desk
+import ../rules/range { Range }
+import ../rules/shape { Cell, Quantity }
+import ../wording
+
+// Whether a number is known to be 0, known not to be, or could go either way.
+pub type Standing = zero | positive | undecided
+
+pub fn standing(range: Range) -> Standing {
+  if range.is_zero() { :zero } else if range.low > 0 { :positive } else { :undecided }
+}
+
+fn id_of(quantity: Quantity) -> HtmlName {
+  (kind, page, p, q) = quantity.order()
+  "field-{kind}-{page}-{p}-{q}"
+}
+
+fn shifted(quantity: Quantity, right: Int, up: Int) -> Quantity {
+  match quantity {
+    :dimension(cell) => :dimension(Cell { ..cell, p: cell.p + right, q: cell.q + up })
+    :rank(cell) => :rank(Cell { ..cell, p: cell.p + right, q: cell.q + up })
+    :total(n) => :total(n + right)
+  }
+}
+
+// The arrow keys go to the next field, unless the caret is in the middle of what's being typed.
+fn move_focus(quantity: Quantity, key: KeyEvent, text: Str) {
+  if key.shift or key.ctrl or key.alt or key.meta { return }
+  (start, end) = key.selection else (0, text.size)
+  (right, up) = match key.key {
+    "ArrowUp" => (0, 1)
+    "ArrowDown" => (0, -1)
+    "ArrowLeft" if start == 0 => (-1, 0)
+    "ArrowRight" if end == text.size => (1, 0)
+    else => return
+  }
+
+  key.prevent_default()
+  next = shifted(quantity, right, up)
+  is_drawn = if next is :rank(cell) {
+    desk.arrows_on(cell.page).has(cell)
+  } else {
+    desk.shape.has(next)
+  }
+
+  if is_drawn { Window.focus(id_of(next)) }
+}
+
+pub view Field(quantity: Quantity) {
+  live typed = desk.sheet.entries.get(quantity)?.text() else ""
+  live range = desk.solution.range(quantity)
+
+  <input
+    id={id_of(quantity)}
+    class="field {standing(@range).name}"
+    class.typed={not @typed.is_empty()}
+    class.forced={@range.only() is not none}
+    class.long={max(@typed.char_count(), @range.text().char_count()) > 3}
+    class.selected={desk.selected == quantity}
+    class.culprit={desk.culprits.has(quantity)}
+    aria-label={wording.name(desk.shape, quantity)}
+    autocomplete="off"
+    placeholder={@range.text()}
+    value={@typed}
+    on.focus={desk.select(quantity)}
+    on.change={desk.enter(quantity, value)}
+    on.keydown={move_focus(quantity, event, value)}
+  />
+}
