@@ -18,7 +18,7 @@
   --wrong-wash: light-dark(#fde8e5, #4a2426);
 }
 
-body { background: var(--desk); color: var(--ink) }
+html, body { background: var(--desk); color: var(--ink) }
 .app { max-width: 92rem; margin: auto; padding: 0 1.25rem 1.25rem }
 .masthead { display: flex; flex-wrap: wrap; gap: .5rem 1rem; align-items: center; justify-content: space-between; padding: .8rem 0 }
 .masthead h1 { margin: 0; font: 600 1.5rem var(--serif) }
@@ -45,7 +45,7 @@ main { display: grid; grid-template-columns: minmax(0, 1fr) 24rem; gap: 1.25rem;
 .miniature path.undecided { stroke: var(--open); opacity: .6 }
 
 /* The board */
-.board-scroller { overflow-x: auto }
+.board-scroller { margin-top: 1rem; overflow-x: auto }
 .board { position: relative; margin: auto }
 .board svg { display: block; width: 100%; height: auto }
 .board text { fill: var(--pencil); font: 17px var(--serif); text-anchor: middle; dominant-baseline: middle }
@@ -93,3 +93,32 @@ main { display: grid; grid-template-columns: minmax(0, 1fr) 24rem; gap: 1.25rem;
 .stroke { width: 1.75rem; border-top: 2px dotted var(--pencil) }
 .stroke.positive { border-top: 3px solid var(--forced) }
 .stroke.undecided { border-top: 2px dashed var(--open) }
+
+/* Findings */
+.findings { display: grid; grid-template-columns: minmax(0, 1fr); gap: 1rem; outline: 0 }
+.findings .paper { position: relative }
+.findings h2 { margin: 0 0 .5rem; font: 600 1.3rem var(--serif) }
+.findings h3 { margin: 1rem 0 .4rem; color: var(--pencil); font-size: .8rem; font-weight: 400 }
+.findings p { margin: .4rem 0; color: var(--pencil); font-size: .85rem }
+.why h2 { color: var(--forced) }
+.contradiction { border-color: var(--wrong) }
+.contradiction h2 { color: var(--wrong) }
+.chips { position: relative; display: flex; flex-wrap: wrap; gap: .35rem; max-height: 10rem; padding: 2px; overflow-y: auto }
+.chip { gap: 0; height: auto; min-height: 0; padding: .25rem .55rem; border: 1px solid var(--rule); border-radius: .45rem; box-shadow: none; background: none; color: var(--ink); font-size: .9rem; font-weight: 400 }
+.chip:hover { border-color: var(--forced) }
+.summary .chip { background: var(--forced-wash); color: var(--forced) }
+.culprit-chip { display: flex; align-items: center; border-radius: .45rem; background: var(--wrong-wash) }
+.culprit-chip .chip { border-color: transparent; color: var(--wrong) }
+.scripts { display: inline-flex; flex-direction: column-reverse; margin-left: .12em; text-align: left; vertical-align: middle }
+.scripts > * { position: static; font-size: .68em; line-height: 1 }
+.steps { margin: .9rem 0 0; padding: 0; list-style: none; counter-reset: step }
+.steps li { position: relative; margin: 0 0 0 .7rem; padding: 0 0 .7rem 1.25rem; border-left: 2px solid var(--rule); counter-increment: step }
+.steps li:last-child { padding-bottom: 0; border-color: transparent }
+.steps li::before { content: counter(step); position: absolute; left: -.75rem; width: 1.4rem; border-radius: 1rem; background: var(--ink); color: var(--paper); font-size: .75rem; line-height: 1.4rem; text-align: center }
+.steps .reason { margin-top: 0 }
+.steps .conclusion { color: var(--ink); font-size: .95rem }
+.steps .conclusion.danger { color: var(--wrong); font-weight: 600 }
+.equation { display: flex; flex-wrap: wrap; gap: .2rem .3rem; align-items: baseline; font-size: .95rem }
+.equation small { color: var(--pencil); font-size: .7rem }
+.term { display: inline-grid; justify-items: center; padding: .1rem .25rem; border-radius: .35rem }
+.term.sought { background: var(--forced-wash); color: var(--forced) }

@@ -1,6 +1,7 @@
 import widgets/tabs
 import widgets/toasts
 import ./views/board { Board }
+import ./views/findings { Findings }
 import ./views/stack { Stack }
 import ./views/totals { Totals }
 
@@ -18,6 +19,7 @@ view Page() {
         </tabs.Panel>
         <Legend/>
       </section>
+      <Findings/>
     </main>
     <toasts.ToastList/>
   </div>

@@ -56,3 +56,33 @@ test "an arrow key keeps what was typed and moves on" {
   tab.press("up")
   expect tab.is_focused("E2(0,2)") and tab.value("E2(0,1)") == "1–4"
 }
+
+test "a forced rank is explained step by step, back to its entries" {
+  tab = open_tab("/")
+  expect tab.texts(css(".summary .sr-only")) == ["d2(0,1) = 1", "d2(4,4) = 1"]
+  expect tab.has_text(css(".summary"), "8 ranks are still open.")
+  tab.click("d2(4,4)")
+  expect tab.texts(css(".description")) == ["The rank of the arrow from (4,4) to (6,3) on page 2."]
+  expect tab.texts(css(".conclusion .sr-only")) == ["E∞(4,4) = 0", "d2(4,4) = 1"]
+  expect tab.texts(css(".reason")) == [
+    "What survives on diagonal 8 adds up to its total.",
+    "Cell (4,4) keeps whatever its arrows don't take.",
+  ]
+  expect tab.texts(css(".term small")) == ["= 0, typed", "= 1, typed", "= 0, step 1"]
+  expect tab.texts(css(".why .chip .sr-only")) == ["E2(4,4) = 1", "H8 = 0"]
+}
+
+test "a contradiction names its entries, holds up deduction, and can be erased" {
+  tab = open_tab("/")
+
+  // H2 = 0 would force this arrow from its other end too, and either reason could be named.
+  tab.type("H2", "")
+  tab.type("d2(0,1)", "0")
+  tab.press("enter")
+  expect tab.texts(css(".culprit-chip .sr-only")) == ["E2(0,1) = 1", "d2(0,1) = 0", "H1 = 0"]
+  expect tab.count(css(".field.culprit")) == 3
+  expect tab.is_visible("These two sides can't be equal.")
+  expect tab.attribute("d2(4,4)", "placeholder") == "?"
+  tab.click("Erase d2(0,1)")
+  expect tab.count(css(".field.culprit")) == 0 and tab.is_visible("2 arrows must act")
+}

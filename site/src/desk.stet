@@ -25,10 +25,12 @@ pub fn select(quantity: Quantity) {
   if quantity is :dimension(cell) | :rank(cell) { @chosen_page = cell.page }
 }
 
+pub fn erase(quantity: Quantity) { @sheet.entries.swap_remove(quantity) }
+
 // Takes what was typed into a field. A blank one erases the entry.
 pub fn enter(quantity: Quantity, text: Str) {
   if text.is_blank() {
-    @sheet.entries.swap_remove(quantity)
+    erase(quantity)
   } else if read_range(text) is some(range) {
     @sheet.entries[quantity] = range
   } else {

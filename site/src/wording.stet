@@ -1,4 +1,5 @@
 // How quantities and ranges are put into words.
+import ./rules/law { Law, all_laws }
 import ./rules/range { Range }
 import ./rules/shape { Cell, Quantity, Shape }
 
@@ -25,5 +26,36 @@ pub fn relation(range: Range) -> Text {
     (low, none) => "≥ {low}"
     (0, some(high)) => "≤ {high}"
     (low, some(high)) => "is {low} to {high}"
+  }
+}
+
+// Says why the equation that these laws add up to is true.
+pub fn reason(shape: Shape, laws: [Law]) -> Text {
+  if laws is [:diagonal(n)] { return "What survives on diagonal {n} adds up to its total." }
+  if laws.size == all_laws(shape).size { return "The alternating sum is the same on every page." }
+
+  var places = List<Text>(), diagonals = List<Text>()
+  for law in laws {
+    match law {
+      :turn(cell) => if not places.has(place(cell)) { places.push(place(cell)) }
+      :diagonal(n) => diagonals.push("{n}")
+    }
+  }
+
+  if diagonals.is_empty() and places.size == 1 {
+    return "Cell {places[0]} keeps whatever its arrows don't take."
+  }
+
+  parts = [listed("cell", places.sorted()), listed("diagonal", diagonals)].filter(
+    part => not part.is_empty()
+  )
+  "Count {parts.join(" and ")} together, even degrees against odd. Whatever passes between them cancels."
+}
+
+fn listed(noun: Str, items: [Text]) -> Text {
+  match items.size {
+    0 => ""
+    1 => "{noun} {items[0]}"
+    else => "{noun}s {items.join(", ")}"
   }
 }

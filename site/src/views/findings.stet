@@ -1,0 +1,111 @@
+// The panel beside the sheet, which says what follows from the entries and why.
+import ../desk
+import ../rules/chain { explain, explain_clash }
+import ../rules/shape { Quantity }
+import ../wording
+import ./steps { Chip, Statement, Steps }
+
+live ranks = desk.shape.quantities().filter(it => it is :rank(_)).sorted_by(it => it.order())
+live must_act = @ranks.filter(rank => desk.solution.range(rank).low > 0)
+live open_count = @ranks.count(rank => desk.solution.range(rank).only() is none)
+
+pub view Findings() {
+  <aside class="findings" aria-label="Findings" tabindex="-1">
+    if desk.solution.is_contradiction() {
+      <Contradiction/>
+    } else {
+      <Summary/>
+      if desk.selected is some(quantity) {
+        <Why quantity={quantity}/>
+      } else if @must_act.first() is some(quantity) {
+        <Why quantity={quantity}/>
+      }
+    }
+  </aside>
+}
+
+view Summary() {
+  <section class="paper summary">
+    <div role="status">
+      <h2>
+        if @must_act.is_empty() {
+          "No arrow has to act"
+        } else {
+          "{@must_act.size.with_noun("arrow", "arrows")} must act"
+        }
+      </h2>
+    </div>
+    <div class="chips">
+      for rank in @must_act key rank.order() {
+        <Chip quantity={rank} range={desk.solution.range(rank)}/>
+      }
+    </div>
+    <p>
+      if @open_count == 0 {
+        "Every rank is settled."
+      } else {
+        "{@open_count.with_noun("rank is", "ranks are")} still open."
+      }
+      " Pick any cell, arrow or total to type in it, or to see why it's what it is."
+    </p>
+  </section>
+}
+
+fn description(quantity: Quantity) -> Text {
+  match quantity {
+    :dimension(cell) =>
+      "The dimension of {wording.place(cell)} on page {wording.page_name(desk.shape, cell.page)}."
+    :rank(cell) => "The rank of the arrow from {wording.place(cell)} to {wording.place(cell.target())} on page {cell.page}."
+    :total(n) => "The total that survives on the diagonal p + q = {n}."
+  }
+}
+
+view Why(quantity: Quantity) {
+  live range = desk.solution.range(quantity)
+  live chain = explain(desk.solution.ledger, quantity)
+  live typed = desk.sheet.entries.get(quantity)?.text()
+
+  <section class="paper why">
+    <h2><Statement quantity={quantity} range={@range}/></h2>
+    <p class="description">
+      {description(quantity)}
+      if @typed is some(text) { " You typed {text}." }
+      if @range.is_open() { " Nothing limits it yet." }
+    </p>
+    if not @chain.links.is_empty() {
+      <Steps chain={@chain}/>
+      <h3>"The entries that this rests on"</h3>
+      <div class="chips">
+        for entry in @chain.entries key entry.order() {
+          <Chip quantity={entry} range={desk.sheet.entries[entry]}/>
+        }
+      </div>
+    }
+  </section>
+}
+
+view Contradiction() {
+  live chain = explain_clash(desk.solution.ledger)
+
+  <section class="paper contradiction">
+    <div role="alert"><h2>"These {desk.culprits.size} entries contradict each other"</h2></div>
+    <p>
+      "Without any one of them, the others here would agree. Nothing is deduced until that's mended."
+    </p>
+    <div class="chips">
+      for entry in desk.culprits key entry.order() {
+        <span class="culprit-chip">
+          <Chip quantity={entry} range={desk.solution.range(entry)}/>
+          <button
+            class="ghost small"
+            aria-label="Erase {wording.name(desk.shape, entry)}"
+            on.click={desk.erase(entry)}
+          >
+            "Erase"
+          </button>
+        </span>
+      }
+    </div>
+    <Steps chain={@chain}/>
+  </section>
+}
