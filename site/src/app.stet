@@ -3,15 +3,18 @@ import widgets/toasts
 import ./views/board { Board }
 import ./views/findings { Findings }
 import ./views/stack { Stack }
+import ./views/toolbar { SheetBar, Toolbar }
 import ./views/totals { Totals }
 
 view Page() {
   <div class="app">
     <header class="masthead">
       <h1>"Spectral Sequence " <em>"Scratch Grid"</em></h1>
+      <Toolbar/>
     </header>
     <main>
       <section class="paper" aria-label="Sheet">
+        <SheetBar/>
         <Stack/>
         <tabs.Panel id="pages">
           <Board/>

@@ -86,3 +86,52 @@ test "a contradiction names its entries, holds up deduction, and can be erased" 
   tab.click("Erase d2(0,1)")
   expect tab.count(css(".field.culprit")) == 0 and tab.is_visible("2 arrows must act")
 }
+
+test "a fibration is started from its Betti numbers, and a total settles its arrow" {
+  tab = open_tab("/")
+  tab.click("New sheet")
+  tab.type("Base", "1, 0, 3")
+  expect tab.is_disabled("Start")
+  tab.type("Fibre", "1 2")
+  tab.click("Start")
+  expect tab.value("E2(2,1)") == "6" and tab.attribute("d2(0,1)", "placeholder") == "0–2"
+  tab.type("H2", "1")
+  tab.click("E∞")
+  expect tab.texts(css(".sum")) == ["1", "0", "1", "6"]
+  expect tab.texts(css("td.euler")) == ["−4", "−4"]
+}
+
+test "filling blanks spares what's typed, what's marked unknown and what can't be zero" {
+  tab = open_tab("/")
+  tab.click("New sheet")
+  tab.click("Start blank")
+  tab.type("E2(0,0)", "?")
+  tab.type("d2(0,1)", "2")
+  tab.click("Fill blanks with 0")
+  expect tab.value("E2(0,0)") == "?" and tab.value("E2(4,3)") == "0"
+  expect tab.value("E2(2,0)") == "" and tab.attribute("E2(2,0)", "placeholder") == "≥2"
+}
+
+test "shrinking the grid and opening an example can both be undone" {
+  tab = open_tab("/")
+  tab.click("E2(6,4)")
+  tab.click("Remove a column")
+  expect tab.has_text(css(".toast"), "6 entries didn't fit.")
+  tab.click("Examples")
+  tab.click("What is the fibre of S⁷ → S⁴?")
+  expect tab.attribute("E2(0,3)", "placeholder") == "1" and tab.value("E2(0,3)") == ""
+  tab.click("Undo")
+  tab.click("Undo")
+  expect tab.value("E2(6,4)") == "1" and tab.is_disabled("Undo")
+  tab.click("Redo")
+  expect tab.is_visible("6 columns")
+}
+
+test "an entry on the last page stays there when the grid grows" {
+  tab = open_tab("/")
+  tab.click("E∞")
+  tab.type("E∞(0,3)", "1")
+  tab.click("Add a row")
+  tab.click("E∞")
+  expect tab.value("E∞(0,3)") == "1"
+}

@@ -1,7 +1,9 @@
 // The page's state: the sheet, and which part of it is being looked at.
+import extra/undo
 import widgets/toasts
 import ./rules/examples { Example }
 import ./rules/shape { Cell, Quantity }
+import ./rules/sheet { Sheet }
 import ./rules/solver { solve }
 import ./rules/typing { max_entry, read_range }
 import ./wording
@@ -10,6 +12,8 @@ pub var sheet = Example.two_hopfs.sheet()
 pub live shape = @sheet.shape
 pub live solution = solve(@sheet)
 pub live culprits = @solution.culprits()
+
+pub var history = undo.History<Sheet>.new()
 
 var chosen_page = 0
 var chosen: Quantity? = none
@@ -25,14 +29,42 @@ pub fn select(quantity: Quantity) {
   if quantity is :dimension(cell) | :rank(cell) { @chosen_page = cell.page }
 }
 
-pub fn erase(quantity: Quantity) { @sheet.entries.swap_remove(quantity) }
+// Every change to the sheet comes through here, so that it can be undone.
+pub fn change_to(next: Sheet) {
+  if next == @sheet { return }
+  @history.record(@sheet)
+  @sheet = next
+}
+
+pub fn open(next: Sheet) {
+  if next != @sheet { toasts.show("Undo brings back the sheet that you had.") }
+  change_to(next)
+  @chosen = none
+  @chosen_page = 0
+}
+
+pub fn step_back() {
+  var next = copy @sheet
+  if @history.undo(edit next) { @sheet = next }
+}
+
+pub fn step_forward() {
+  var next = copy @sheet
+  if @history.redo(edit next) { @sheet = next }
+}
+
+pub fn erase(quantity: Quantity) {
+  change_to(Sheet { ..@sheet, entries: @sheet.entries.filter((other, _) => other != quantity) })
+}
 
 // Takes what was typed into a field. A blank one erases the entry.
 pub fn enter(quantity: Quantity, text: Str) {
   if text.is_blank() {
     erase(quantity)
   } else if read_range(text) is some(range) {
-    @sheet.entries[quantity] = range
+    var next = copy @sheet
+    next.entries[quantity] = range
+    change_to(next)
   } else {
     advice = "Type a whole number up to {max_entry}, or a range such as 1-3 or >=2."
     toasts.show("{wording.name(@shape, quantity)} wasn't changed. {advice}", kind: :warning)

@@ -1,0 +1,105 @@
+// The controls that act on a whole sheet.
+import icons { Icon }
+import widgets/menus
+import widgets/toasts
+import ../desk
+import ../rules/editing { blanks, resized, with_zeros }
+import ../rules/examples { Example }
+import ../rules/shape { Shape, Side, max_side }
+import ../rules/sheet { Sheet }
+import ./new_sheet { NewSheet }
+
+pub view Toolbar() {
+  var is_starting = false
+
+  <div class="toolbar">
+    <button
+      class="ghost icon"
+      aria-label="Undo"
+      disabled={not desk.history.can_undo()}
+      on.click={desk.step_back()}
+    >
+      <Icon name={icons.undo_2}/>
+    </button>
+    <button
+      class="ghost icon"
+      aria-label="Redo"
+      disabled={not desk.history.can_redo()}
+      on.click={desk.step_forward()}
+    >
+      <Icon name={icons.redo_2}/>
+    </button>
+    <menus.Menu class="ghost">
+      view label() { "Examples" }
+      for example in Example.all {
+        <menus.MenuItem aria-label={example.title} on.click={desk.open(example.sheet())}>
+          <span class="example">{example.title}<small class="muted">{example.lesson}</small></span>
+        </menus.MenuItem>
+      }
+    </menus.Menu>
+    <button class="primary" on.click={@is_starting = true}>"New sheet"</button>
+  </div>
+  if @is_starting { <NewSheet on.close={@is_starting = false}/> }
+}
+
+fn resize(shape: Shape) {
+  next = resized(desk.sheet, shape)
+  lost = desk.sheet.entries.size - next.entries.size
+  desk.change_to(next)
+  if lost > 0 {
+    toasts.show("{lost.with_noun("entry", "entries")} didn't fit. You can undo that.")
+  }
+}
+
+pub view SheetBar() {
+  live unknown = blanks(desk.solution)
+
+  <div class="sheet-bar">
+    <input
+      class="title"
+      aria-label="Title"
+      placeholder="Untitled sheet"
+      value={desk.sheet.title}
+      on.change={desk.change_to(Sheet { ..desk.sheet, title: value })}
+    />
+    <button
+      class="small"
+      disabled={@unknown.is_empty()}
+      on.click={desk.change_to(with_zeros(desk.sheet, @unknown))}
+    >
+      "Fill blanks with 0"
+    </button>
+    <Stepper
+      noun="column"
+      count={desk.shape.columns}
+      on.resize={resize(Shape { ..desk.shape, columns: value })}
+    />
+    <Stepper
+      noun="row"
+      count={desk.shape.rows}
+      on.resize={resize(Shape { ..desk.shape, rows: value })}
+    />
+  </div>
+}
+
+view Stepper(noun: Str, count: Side, on.resize: Side) {
+  <div class="stepper">
+    <button
+      class="ghost icon small"
+      aria-label="Remove a {noun}"
+      disabled={count == 1}
+      on.click={on.resize(max(count - 1, 1))}
+    >
+      <Icon name={icons.minus}/>
+    </button>
+    <span>{count.with_noun(noun, "{noun}s")}</span>
+    <button
+      class="ghost icon small"
+      aria-label="Add a {noun}"
+      disabled={count == max_side}
+      on.click={on.resize(min(count + 1, max_side))}
+    >
+      <Icon name={icons.plus}/>
+    </button>
+  </div>
+}
