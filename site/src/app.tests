@@ -135,3 +135,31 @@ test "an entry on the last page stays there when the grid grows" {
   tab.click("E∞")
   expect tab.value("E∞(0,3)") == "1"
 }
+
+test "the sheet outlasts a reload, and two tabs keep each other's entries" {
+  tab = open_tab("/")
+  other = open_tab("/")
+  tab.type("d2(2,1)", "0")
+  tab.press("enter")
+  other.type("d2(4,1)", "1")
+  other.press("enter")
+  expect tab.is_disabled("Undo")
+  tab.reload()
+  expect tab.value("d2(2,1)") == "0" and tab.value("d2(4,1)") == "1"
+}
+
+test "a saved entry that's outside its grid is refused" {
+  tab = open_tab("/")
+  saved = `{"shape":{"columns":1,"rows":1},"entries":[[{"total":0},{"low":4}]]}`
+  tab.store(:local, "sheet", saved)
+  tab.reload()
+  expect tab.value("H0") == "≥4"
+  tab.store(:local, "sheet", saved.replace(`"total":0`, `"total":9`))
+  tab.reload()
+  expect tab.is_visible("2 arrows must act")
+}
+
+test "random use never panics" {
+  set_time_limit(120s)
+  open_tab("/").run_random_steps(60)
+}

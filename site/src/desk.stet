@@ -1,14 +1,24 @@
 // The page's state: the sheet, and which part of it is being looked at.
+import storage
 import extra/undo
 import widgets/toasts
 import ./rules/examples { Example }
+import ./rules/saving { read_sheet }
 import ./rules/shape { Cell, Quantity }
 import ./rules/sheet { Sheet }
 import ./rules/solver { solve }
 import ./rules/typing { max_entry, read_range }
 import ./wording
 
-pub var sheet = Example.two_hopfs.sheet()
+// Undo would erase another tab's work, so that tab's change clears the history.
+live saved = storage.slot(
+  "sheet",
+  Example.two_hopfs.sheet(),
+  from_text: read_sheet,
+  on.outside_change: @history.clear(),
+)
+
+pub live sheet = @saved.value
 pub live shape = @sheet.shape
 pub live solution = solve(@sheet)
 pub live culprits = @solution.culprits()
@@ -33,7 +43,7 @@ pub fn select(quantity: Quantity) {
 pub fn change_to(next: Sheet) {
   if next == @sheet { return }
   @history.record(@sheet)
-  @sheet = next
+  @saved.set(next)
 }
 
 pub fn open(next: Sheet) {
@@ -45,12 +55,12 @@ pub fn open(next: Sheet) {
 
 pub fn step_back() {
   var next = copy @sheet
-  if @history.undo(edit next) { @sheet = next }
+  if @history.undo(edit next) { @saved.set(next) }
 }
 
 pub fn step_forward() {
   var next = copy @sheet
-  if @history.redo(edit next) { @sheet = next }
+  if @history.redo(edit next) { @saved.set(next) }
 }
 
 pub fn erase(quantity: Quantity) {

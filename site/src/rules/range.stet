@@ -1,4 +1,5 @@
 // What's known about one whole number: the least and the most that it can be.
+import json { Json }
 
 // This is far above anything that a sheet's entries can force, and keeps sums from overflowing.
 pub const max_count = 1_000_000_000
@@ -7,6 +8,7 @@ pub type Count = Int where 0 <= it <= max_count
 
 // `high` is none if there's no upper limit.
 pub data Range { low: Count = 0, high: Count? = none }
+Range is Json
 
 pub fn Range.exactly(count: Count) -> Range { Range { low: count, high: count } }
 

@@ -1,4 +1,5 @@
 // The geometry of a stack of grids: which cells, arrows and diagonals it has.
+import json { Json }
 
 pub const max_side = 12
 
@@ -7,13 +8,16 @@ pub type FirstPage = Int where 0 <= it <= 2
 
 // Everything outside the grid is zero.
 pub data Shape { columns: Side, rows: Side, first_page: FirstPage = 2 }
+Shape is Json
 
 // Column p and row q of one page, counted from the bottom left.
 pub data Cell { page: Int, p: Int, q: Int }
+Cell is Json
 
 // One of the numbers that can be typed or deduced. An arrow is named by the cell that it leaves,
 // and a total is what survives on the diagonal p + q = n.
 pub type Quantity = dimension(Cell) | rank(Cell) | total(n: Int)
+Quantity is Json
 
 // Dimensions sort before ranks, and those before totals.
 pub fn Quantity.order(self) -> (Int, Int, Int, Int) {

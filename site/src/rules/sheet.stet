@@ -1,4 +1,5 @@
 // A sheet is all that its author has typed. Nothing that's deduced is ever stored in it.
+import json { Json }
 import ./range { Range }
 import ./sequence { Values, is_sequence, value }
 import ./shape { Quantity, Shape }
@@ -6,6 +7,7 @@ import ./shape { Quantity, Shape }
 pub type Ranges = Map<Quantity, Range>
 
 pub data Sheet { title: Text = "", shape: Shape, entries: Ranges = Map() }
+Sheet is Json
 
 pub spec fn are_within(ranges: Ranges, values: Values) -> Bool {
   every quantity, range in ranges { range.has(value(values, quantity)) }
