@@ -163,3 +163,12 @@ test "random use never panics" {
   set_time_limit(120s)
   open_tab("/").run_random_steps(60)
 }
+
+test "a digit replaces what a field held" {
+  set_time_limit(120s)
+  tab = open_tab("/")
+  tab.click("E2(0,1)")
+  tab.press("2")
+  tab.press("right")
+  expect tab.value("E2(0,1)") == "2" and tab.is_focused("E2(1,1)")
+}

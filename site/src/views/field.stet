@@ -1,4 +1,5 @@
 // The box in which one number is typed, and in which what's deduced about it shows.
+import browser
 import ../desk
 import ../rules/range { Range }
 import ../rules/shape { Cell, Quantity }
@@ -47,6 +48,11 @@ fn move_focus(quantity: Quantity, key: KeyEvent, text: Str) {
   if is_drawn { Window.focus(id_of(next)) }
 }
 
+// As in a spreadsheet, typing replaces what a field held.
+fn select_text(handle: EventHandle) {
+  if browser.event_of(handle)?.target?.as<HTMLInputElement>() is some(input) { input.select() }
+}
+
 pub view Field(quantity: Quantity) {
   live typed = desk.sheet.entries.get(quantity)?.text() else ""
   live range = desk.solution.range(quantity)
@@ -63,7 +69,10 @@ pub view Field(quantity: Quantity) {
     autocomplete="off"
     placeholder={@range.text()}
     value={@typed}
-    on.focus={desk.select(quantity)}
+    on.focus={
+      desk.select(quantity)
+      select_text(event.handle)
+    }
     on.change={desk.enter(quantity, value)}
     on.keydown={move_focus(quantity, event, value)}
   />
