@@ -1,6 +1,32 @@
-import test_tabs { css, open_tab }
+import test_tabs { BrowserTab, css, open_tab }
+import ./rules/examples { Example }
 
 with test_tabs
+
+fn open_example(example: Example) -> BrowserTab {
+  tab = open_tab("/")
+  tab.click("Examples")
+  tab.click(example.title)
+  tab
+}
+
+fn start_sheet(base: Str, fibre: Str, first_page: Int) -> BrowserTab {
+  tab = open_tab("/")
+  tab.click("New sheet")
+  tab.type("Base", base)
+  tab.type("Fibre", fibre)
+  tab.type("First page", "Page {first_page}")
+  tab.click(if base.is_empty() { "Start blank" } else { "Start" })
+  tab
+}
+
+fn enter(tab: BrowserTab, name: Str, text: Str) {
+  tab.type(name, text)
+  tab.press("enter")
+}
+
+// The heading of the findings, and then the arrows or entries that are named below it.
+fn summary(tab: BrowserTab) -> List<Text> { tab.texts(css(".summary h2, .summary .sr-only")) }
 
 test "typed values and deduced ones are kept apart" {
   tab = open_tab("/")
@@ -171,4 +197,42 @@ test "a digit replaces what a field held" {
   tab.press("2")
   tab.press("right")
   expect tab.value("E2(0,1)") == "2" and tab.is_focused("E2(1,1)")
+}
+
+test "some arrow must act for the Iwasawa manifold, though no particular one has to" {
+  tab = open_example(:iwasawa)
+  expect summary(tab)[0] == "Some arrow must act"
+  expect tab.has_text(css(".summary"), "Your entries don't settle which.")
+  expect tab.has_text(css(".summary"), "18 ranks are still open.")
+  expect tab.count(css(".culprit, .culprit-chip, .contradiction")) == 0
+  enter(tab, "d1(1,0)", "1")
+  expect summary(tab) == ["1 arrow must act", "d1(1,0) = 1"]
+}
+
+test "a total that's less than its diagonal is named, with that diagonal's cells" {
+  tab = start_sheet("1 3 3 1", "1 2 2 1", 1)
+  expect summary(tab) == ["No arrow has to act"]
+  enter(tab, "H1", "4-5")
+  expect summary(tab) == ["No arrow has to act"]
+  enter(tab, "H1", "<=4")
+  expect summary(tab) == ["Some arrow must act", "E1(0,1) = 2", "E1(1,0) = 3", "H1 ≤ 4"]
+}
+
+test "a cell that has to die may do so on either page, until one is ruled out" {
+  tab = start_sheet("", "", 2)
+  enter(tab, "E2(0,2)", "1")
+  enter(tab, "H2", "0")
+  expect summary(tab) == ["Some arrow must act", "E2(0,2) = 1", "H2 = 0"]
+  enter(tab, "d2(0,2)", "0")
+  expect summary(tab) == ["1 arrow must act", "d3(0,2) = 1"]
+}
+
+test "a cell that shrinks needs an arrow, and pressing a named entry goes to it" {
+  tab = start_sheet("", "", 2)
+  enter(tab, "E2(0,2)", "1")
+  tab.click("E∞")
+  enter(tab, "E∞(0,2)", "0")
+  expect summary(tab) == ["Some arrow must act", "E2(0,2) = 1", "E∞(0,2) = 0"]
+  tab.click("E2(0,2) = 1")
+  expect tab.name_of(css(".field.selected")) == "E2(0,2)"
 }
