@@ -50,6 +50,11 @@ pub spec fn is_sequence(shape: Shape, values: Values) -> Bool {
     })
 }
 
+// No arrow acts, on any page.
+pub spec fn degenerates(shape: Shape, values: Values) -> Bool {
+  every cell: Cell { rank_out(shape, values, cell) == 0 }
+}
+
 pub proof fn no_cell_is_overdrawn(shape: Shape, values: Values, cell: Cell) {
   require is_sequence(shape, values)
   claim rank_in(shape, values, cell) + rank_out(shape, values, cell) <= held(shape, values, cell)

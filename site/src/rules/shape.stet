@@ -94,3 +94,7 @@ pub fn Shape.quantities(self) -> List<Quantity> {
 
   quantities
 }
+
+pub fn Shape.ranks(self) -> List<Quantity> {
+  @quantities().filter(it => it is :rank(_)).sorted_by(it => it.order())
+}

@@ -2,22 +2,22 @@
 import ../desk
 import ../rules/chain { explain, explain_clash }
 import ../rules/shape { Quantity }
+import ../rules/verdict { judge }
 import ../wording
 import ./steps { Chip, Statement, Steps }
 
-live ranks = desk.shape.quantities().filter(it => it is :rank(_)).sorted_by(it => it.order())
-live must_act = @ranks.filter(rank => desk.solution.range(rank).low > 0)
-live open_count = @ranks.count(rank => desk.solution.range(rank).only() is none)
+live verdict = judge(desk.solution)
+live open_count = desk.shape.ranks().count(rank => desk.solution.range(rank).only() is none)
 
 pub view Findings() {
   <aside class="findings" aria-label="Findings" tabindex="-1">
-    if desk.solution.is_contradiction() {
+    if @verdict is :contradiction {
       <Contradiction/>
     } else {
       <Summary/>
       if desk.selected is some(quantity) {
         <Why quantity={quantity}/>
-      } else if @must_act.first() is some(quantity) {
+      } else if @verdict is :these_must_act(ranks) and ranks.first() is some(quantity) {
         <Why quantity={quantity}/>
       }
     }
@@ -28,18 +28,20 @@ view Summary() {
   <section class="paper summary">
     <div role="status">
       <h2>
-        if @must_act.is_empty() {
-          "No arrow has to act"
-        } else {
-          "{@must_act.size.with_noun("arrow", "arrows")} must act"
+        match @verdict {
+          :these_must_act(ranks) => "{ranks.size.with_noun("arrow", "arrows")} must act"
+          :none_has_to_act => "No arrow has to act"
+          :contradiction => {}
         }
       </h2>
     </div>
-    <div class="chips">
-      for rank in @must_act key rank.order() {
-        <Chip quantity={rank} range={desk.solution.range(rank)}/>
-      }
-    </div>
+    if @verdict is :these_must_act(ranks) {
+      <div class="chips">
+        for rank in ranks key rank.order() {
+          <Chip quantity={rank} range={desk.solution.range(rank)}/>
+        }
+      </div>
+    }
     <p>
       if @open_count == 0 {
         "Every rank is settled."
