@@ -106,7 +106,7 @@ main { display: grid; grid-template-columns: minmax(0, 1fr) 24rem; gap: 1.25rem;
 .chips { position: relative; display: flex; flex-wrap: wrap; gap: .35rem; max-height: 10rem; padding: 2px; overflow-y: auto }
 .chip { gap: 0; height: auto; min-height: 0; padding: .25rem .55rem; border: 1px solid var(--rule); border-radius: .45rem; box-shadow: none; background: none; color: var(--ink); font-size: .9rem; font-weight: 400 }
 .chip:hover { border-color: var(--forced) }
-.summary .chip { background: var(--forced-wash); color: var(--forced) }
+.acting .chip { background: var(--forced-wash); color: var(--forced) }
 .culprit-chip { display: flex; align-items: center; border-radius: .45rem; background: var(--wrong-wash) }
 .culprit-chip .chip { border-color: transparent; color: var(--wrong) }
 .scripts { display: inline-flex; flex-direction: column-reverse; margin-left: .12em; text-align: left; vertical-align: middle }

@@ -37,6 +37,16 @@ pub fn blanks(solution: Solution) -> List<Quantity> {
 }
 
 pub fn with_zeros(take sheet: Sheet, quantities: [Quantity]) -> Sheet {
+  claim result.shape == old sheet.shape
+  claim every quantity: Quantity {
+    result.entries.get(quantity)
+      == (if quantities.has(quantity) {
+        some(Range.exactly(0))
+      } else {
+        old sheet.entries.get(quantity)
+      })
+  }
+
   for quantity in quantities { sheet.entries[quantity] = Range.exactly(0) }
 
   sheet

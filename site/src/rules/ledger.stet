@@ -22,6 +22,12 @@ pub type Ledger {
   claim every values: Values {
     if @sheet.allows(values) { are_within(@ranges, values) and @clash is none }
   }
+  // No range goes outside what was typed.
+  claim every quantity, typed in @sheet.entries {
+    every number: Int {
+      if range_in(@ranges, quantity).has(number) { typed.has(number) }
+    }
+  }
 
 pub fn Ledger.new(sheet: Sheet) -> Ledger {
   claim identical(result.sheet, sheet)

@@ -69,6 +69,8 @@ pub fn Shape.cells(self, page: Int) -> List<Cell> {
     every p in 0..@columns { result.has(Cell { page, p, q }) }
   }
 
+  claim every cell in result { cell.page == page }
+
   var cells = List<Cell>()
   for q in reverse 0..@rows {
     for p in 0..@columns { cells.push(Cell { page, p, q }) }
@@ -96,5 +98,33 @@ pub fn Shape.quantities(self) -> List<Quantity> {
 }
 
 pub fn Shape.ranks(self) -> List<Quantity> {
-  @quantities().filter(it => it is :rank(_)).sorted_by(it => it.order())
+  claim every quantity: Quantity {
+    result.has(quantity) == (quantity is :rank(_) and @has(quantity))
+  }
+
+  var ranks = List<Quantity>()
+  for page in @first_page..@last_page() {
+    invariant every quantity: Quantity {
+      ranks.has(quantity) == (quantity is :rank(cell) and cell.page < page and @has(quantity))
+    }
+
+    ranks.append(@ranks_on(page))
+  }
+
+  ranks.sorted_by(it => it.order())
+}
+
+fn Shape.ranks_on(self, page: Int) -> List<Quantity> {
+  claim every quantity: Quantity {
+    result.has(quantity) == (quantity is :rank(cell) and cell.page == page and @has(quantity))
+  }
+
+  sources = @cells(page).filter(cell => @has_arrow_from(cell))
+  prove every cell: Cell {
+    if cell.page == page and @has_arrow_from(cell) {
+      sources.has(Cell { page, p: cell.p, q: cell.q })
+    }
+  }
+
+  sources.map(cell => Quantity.rank(cell))
 }

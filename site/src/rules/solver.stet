@@ -17,6 +17,7 @@ const max_sweeps = 6
 pub type Solution { pub readonly sheet: Sheet, pub readonly ledger: Ledger }
   claim @ledger.sheet.shape == @sheet.shape
   claim every quantity, range in @ledger.sheet.entries { @sheet.entries.get(quantity) == range }
+  claim if @ledger.clash is none { identical(@ledger.sheet, @sheet) }
   // Unless a contradiction is reported, some spectral sequence agrees with every entry.
   claim if @ledger.clash is none {
     any values: Values { @sheet.allows(values) }
@@ -41,6 +42,11 @@ pub fn Solution.range(self, quantity: Quantity) -> Range {
     if @sheet.allows(values) { result.has(value(values, quantity)) }
   }
 
+  // An entry is only ever narrowed.
+  claim every number: Int {
+    if result.has(number) { range_in(@sheet.entries, quantity).has(number) }
+  }
+
   // A value is filled in only when it's forced.
   claim if result.only() is some(only) {
     every values: Values {
@@ -55,18 +61,30 @@ pub fn solve(sheet: Sheet) -> Solution {
   claim identical(result.sheet, sheet)
 
   var network = Network(sheet.shape)
+  ledger = find_clash(sheet, [], edit network) else deduce(sheet, edit network)
+  Solution { sheet, ledger }
+}
+
+// Holds a new network to every entry, or else refutes as few of them as will do. The `granted`
+// entries, which have to agree with each other, are kept whether they're needed or not.
+pub fn find_clash(sheet: Sheet, granted: [Quantity], edit network: Network) -> Ledger? {
+  claim if result is some(ledger) {
+    ledger.clash is not none
+      and ledger.sheet.shape == sheet.shape
+      and (every quantity, range in ledger.sheet.entries { sheet.entries.get(quantity) == range })
+  } else {
+    any values: Values { sheet.allows(values) }
+  }
+
   for quantity, range in sheet.entries {
     if network.hold(quantity, range) is some(bottleneck) {
-      suspects = Equation(sheet.shape, bottleneck).terms()
-      return Solution {
-        sheet,
-        ledger: refute(sheet.keeping(needed_to_clash(sheet.keeping(suspects)))),
-      }
+      suspects = sheet.keeping(granted + Equation(sheet.shape, bottleneck).terms())
+      return refute(sheet.keeping(granted + needed_to_clash(suspects, Set.of(granted))))
     }
   }
 
   if not is_witness(sheet, network.values()) { panic("the flow isn't a spectral sequence") }
-  Solution { sheet, ledger: deduce(sheet, edit network) }
+  none
 }
 
 fn deduce(sheet: Sheet, edit network: Network) -> Ledger {
@@ -137,9 +155,16 @@ fn tighten(edit ledger: Ledger, edit network: Network, quantities: [Quantity]) {
 
 // Thins out entries that contradict each other, until they'd agree without any one of them. The
 // network holds all but one. If releasing another lets that one in, then both are needed.
-fn needed_to_clash(suspects: Sheet) -> List<Quantity> {
+fn needed_to_clash(suspects: Sheet, granted: Set<Quantity>) -> List<Quantity> {
   var network = Network(suspects.shape), held = List<Quantity>()
+  for quantity in granted {
+    if network.hold(quantity, suspects.entries[quantity]) is not none {
+      panic("the granted entries contradict each other")
+    }
+  }
+
   for quantity, range in suspects.entries {
+    if granted.has(quantity) { continue }
     held.push(quantity)
     if network.hold(quantity, range) is not none { break }
   }

@@ -1,9 +1,21 @@
 // What the page says of the arrows as a whole.
+import ./editing { with_zeros }
+import ./network { Network }
 import ./sequence { Values, degenerates, value }
 import ./shape { Quantity }
-import ./solver { Solution }
+import ./sheet { Sheet, range_in }
+import ./solver { Solution, find_clash }
 
-pub type Verdict = contradiction | these_must_act(ranks: List<Quantity>) | none_has_to_act
+// `some_must_act` has the entries that couldn't all hold if no arrow acted.
+pub type Verdict =
+  | contradiction
+  | these_must_act(ranks: List<Quantity>)
+  | some_must_act(entries: List<Quantity>)
+  | none_has_to_act
+
+spec fn can_degenerate(sheet: Sheet) -> Bool {
+  any values: Values { sheet.allows(values) and degenerates(sheet.shape, values) }
+}
 
 pub fn judge(solution: Solution) -> Verdict {
   spec sheet = solution.sheet
@@ -18,12 +30,51 @@ pub fn judge(solution: Solution) -> Verdict {
     }
   }
 
-  // Some sequence that agrees with the entries has every rank 0.
-  claim if result is :none_has_to_act {
-    any values: Values { sheet.allows(values) and degenerates(sheet.shape, values) }
+  // No sequence with every rank 0 agrees with the entries, or even with just those that are named.
+  claim if result is :some_must_act(named) {
+    (every entry in named { sheet.entries.has(entry) })
+      and not can_degenerate(sheet)
+      and not can_degenerate(sheet.keeping(named))
   }
+
+  // Some sequence that agrees with the entries has every rank 0.
+  claim if result is :none_has_to_act { can_degenerate(sheet) }
 
   if solution.is_contradiction() { return :contradiction }
   acting = solution.sheet.shape.ranks().filter(rank => solution.range(rank).low > 0)
-  if acting.is_empty() { :none_has_to_act } else { :these_must_act(acting) }
+  if not acting.is_empty() { return :these_must_act(acting) }
+
+  // Each rank can be 0, but they may not all be able to at once.
+  prove every rank in sheet.shape.ranks() { solution.range(rank).has(0) }
+  if obstruction(solution.sheet) is some(entries) {
+    :some_must_act(entries)
+  } else {
+    :none_has_to_act
+  }
+}
+
+// Supposes that every rank is 0, and gives the entries that then clash, if any do.
+fn obstruction(sheet: Sheet) -> List<Quantity>? {
+  proved require every rank in sheet.shape.ranks() { range_in(sheet.entries, rank).has(0) }
+
+  claim (result is none) == can_degenerate(sheet)
+  claim if result is some(named) {
+    (every entry in named { sheet.entries.has(entry) }) and not can_degenerate(sheet.keeping(named))
+  }
+
+  ranks = sheet.shape.ranks()
+  var network = Network(sheet.shape)
+  refuted = try find_clash(with_zeros(sheet, ranks), ranks, edit network)
+  named = refuted.sheet.entries.keys().filter(it => not ranks.has(it)).sorted_by(it => it.order())
+  prove every values: Values {
+    if sheet.keeping(named).allows(values) and degenerates(sheet.shape, values) {
+      refuted.sheet.allows(values)
+    }
+  }
+
+  prove every values: Values {
+    if sheet.allows(values) { sheet.keeping(named).allows(values) }
+  }
+
+  named
 }

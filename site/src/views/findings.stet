@@ -30,17 +30,21 @@ view Summary() {
       <h2>
         match @verdict {
           :these_must_act(ranks) => "{ranks.size.with_noun("arrow", "arrows")} must act"
+          :some_must_act(_) => "Some arrow must act"
           :none_has_to_act => "No arrow has to act"
           :contradiction => {}
         }
       </h2>
     </div>
     if @verdict is :these_must_act(ranks) {
-      <div class="chips">
+      <div class="chips acting">
         for rank in ranks key rank.order() {
           <Chip quantity={rank} range={desk.solution.range(rank)}/>
         }
       </div>
+    } else if @verdict is :some_must_act(entries) {
+      <p>"Your entries don't settle which. If no arrow acted, these couldn't all hold:"</p>
+      <Entries entries={entries}/>
     }
     <p>
       if @open_count == 0 {
@@ -51,6 +55,14 @@ view Summary() {
       " Pick any cell, arrow or total to type in it, or to see why it's what it is."
     </p>
   </section>
+}
+
+view Entries(entries: [Quantity]) {
+  <div class="chips">
+    for entry in entries key entry.order() {
+      <Chip quantity={entry} range={desk.sheet.entries[entry]}/>
+    }
+  </div>
 }
 
 fn description(quantity: Quantity) -> Text {
@@ -77,11 +89,7 @@ view Why(quantity: Quantity) {
     if not @chain.links.is_empty() {
       <Steps chain={@chain}/>
       <h3>"The entries that this rests on"</h3>
-      <div class="chips">
-        for entry in @chain.entries key entry.order() {
-          <Chip quantity={entry} range={desk.sheet.entries[entry]}/>
-        }
-      </div>
+      <Entries entries={@chain.entries}/>
     }
   </section>
 }

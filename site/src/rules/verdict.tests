@@ -1,0 +1,61 @@
+import ./helpers { dimension, drawn_sheet, total }
+import ./range { Range, max_count }
+import ./shape { Shape }
+import ./sheet { range_in }
+import ./solver { solve }
+
+// A plain model. If no arrow acts, a cell is the same on every page, and so has to fit all that's
+// typed in it, while each diagonal has to fit its total.
+fn holds_without_arrows(sheet: Sheet) -> Bool {
+  shape = sheet.shape
+  for n in 0..shape.diagonal_count() {
+    var least = 0, most = 0
+    for cell in shape.diagonal(shape.first_page, n) {
+      var low = 0, high = max_count
+      for page in shape.first_page..=shape.last_page() {
+        typed = range_in(sheet.entries, dimension(page, cell.p, cell.q))
+        low = max(low, typed.low)
+        high = min(high, typed.high else high)
+      }
+
+      if low > high { return false }
+      least += low
+      most += high
+    }
+
+    wanted = range_in(sheet.entries, total(n))
+    if most < wanted.low or least > (wanted.high else least) { return false }
+  }
+
+  sheet.entries.all((quantity, typed) => quantity is not :rank(_) or typed.low == 0)
+}
+
+test "the verdict is the plain model's, and names no entry needlessly" {
+  set_time_limit(120s)
+  var times_named = 0
+  for seed in 0..3000 {
+    sheet = drawn_sheet(seed, 3)
+    verdict = judge(solve(sheet))
+    expect verdict is not :contradiction
+    expect (verdict is :none_has_to_act) == holds_without_arrows(sheet)
+    if verdict is :some_must_act(named) {
+      times_named += 1
+      expect not holds_without_arrows(sheet.keeping(named))
+      for spared in named {
+        expect holds_without_arrows(sheet.keeping(named.filter(it => it != spared)))
+      }
+    }
+  }
+
+  // Few sheets get this verdict, so make sure that enough of them were drawn.
+  expect times_named >= 50
+}
+
+test "on the largest sheet, a total that's one short is named with its whole diagonal" {
+  set_time_limit(120s)
+  var sheet = Sheet { shape: Shape { columns: 12, rows: 12, first_page: 0 } }
+  for cell in sheet.shape.cells(0) { sheet.entries[:dimension(cell)] = Range.exactly(800) }
+  sheet.entries[total(11)] = Range.exactly(12 * 800 - 1)
+  expect judge(solve(sheet))
+    == :some_must_act(List.filled_by(12, p => dimension(0, p, 11 - p)) + [total(11)])
+}
