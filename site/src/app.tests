@@ -25,6 +25,16 @@ fn enter(tab: BrowserTab, name: Str, text: Str) {
   tab.press("enter")
 }
 
+// What's seen in a field: anything that's drawn over it, or else its text, or else its placeholder.
+fn shown(tab: BrowserTab, name: Str) -> Text {
+  if tab.texts(css("input[aria-label='{name}'] + *")) is [over] { return over }
+  if tab.value(name).is_empty() {
+    tab.attribute(name, "placeholder") else ""
+  } else {
+    tab.value(name)
+  }
+}
+
 // The heading of the findings, and then the arrows or entries that are named below it.
 fn summary(tab: BrowserTab) -> List<Text> { tab.texts(css(".summary h2, .summary .sr-only")) }
 
@@ -235,4 +245,38 @@ test "a cell that shrinks needs an arrow, and pressing a named entry goes to it"
   expect summary(tab) == ["Some arrow must act", "E2(0,2) = 1", "E∞(0,2) = 0"]
   tab.click("E2(0,2) = 1")
   expect tab.name_of(css(".field.selected")) == "E2(0,2)"
+}
+
+test "a cell that's asked about shows its answer, and still holds the question" {
+  tab = open_example(:hopf)
+  tab.type("E2(0,1)", "?")
+  tab.click("H0")
+  expect shown(tab, "E2(0,1)") == "1"
+  tab.reload()
+  expect shown(tab, "E2(0,1)") == "1" and tab.texts(css(".board .narrowed.forced")) == ["1"]
+  tab.click("E2(0,1)")
+  expect shown(tab, "E2(0,1)") == "?"
+  enter(tab, "H1", "")
+  expect shown(tab, "E2(0,1)") == "≥1" and tab.count(css(".board .narrowed.forced")) == 0
+}
+
+test "a typed range shows how far it's narrowed, and widens when the reason goes" {
+  tab = open_example(:circle_bundle)
+  expect summary(tab) == ["No arrow has to act"]
+  tab.type("H1", ">=1")
+  tab.click("H0")
+  expect shown(tab, "H1") == "2–3" and tab.count(css(".totals .narrowed.forced")) == 0
+  enter(tab, "H2", "2")
+  expect shown(tab, "H1") == "2" and tab.texts(css(".totals .narrowed.forced")) == ["2"]
+  tab.click("Undo")
+  expect shown(tab, "H1") == "2–3"
+}
+
+test "during a contradiction, a narrowed rank shows just what was typed" {
+  tab = open_example(:hopf)
+  tab.type("d2(0,1)", "0-5")
+  tab.click("H0")
+  expect shown(tab, "d2(0,1)") == "1"
+  enter(tab, "H0", "7")
+  expect shown(tab, "d2(0,1)") == "0–5"
 }
