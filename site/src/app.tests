@@ -1,5 +1,11 @@
+import json
 import test_tabs { BrowserTab, css, open_tab }
 import ./rules/examples { Example }
+import ./rules/helpers { drawn_sheet }
+import ./rules/shape { Quantity, Shape }
+import ./rules/sheet { Sheet }
+import ./rules/solver { solve }
+import ./wording
 
 with test_tabs
 
@@ -18,6 +24,21 @@ fn start_sheet(base: Str, fibre: Str, first_page: Int) -> BrowserTab {
   tab.type("First page", "Page {first_page}")
   tab.click(if base.is_empty() { "Start blank" } else { "Start" })
   tab
+}
+
+fn open_sheet(sheet: Sheet) -> BrowserTab {
+  tab = open_tab("/")
+  tab.store(:local, "sheet", json.encode(sheet))
+  tab.reload()
+  tab
+}
+
+// Turns to a page, and gives the quantities that then have a field, with their names.
+fn fields_on(tab: BrowserTab, shape: Shape, page: Int) -> List<(Quantity, Text)> {
+  tab.click("E{wording.page_name(shape, page)}")
+  shape.quantities()
+    .map(it => (it, wording.name(shape, it)))
+    .filter(((_, name)) => tab.count(css("input[aria-label='{name}']")) == 1)
 }
 
 fn enter(tab: BrowserTab, name: Str, text: Str) {
@@ -279,4 +300,24 @@ test "during a contradiction, a narrowed rank shows just what was typed" {
   expect shown(tab, "d2(0,1)") == "1"
   enter(tab, "H0", "7")
   expect shown(tab, "d2(0,1)") == "0–5"
+}
+
+test "every field shows what's known, gives back its entry when picked, and saves nothing deduced" {
+  set_time_limit(120s)
+  sheet = drawn_sheet(each(0..12), 3)
+  (tab, solution) = (open_sheet(sheet), solve(sheet))
+  for page in sheet.shape.first_page..=sheet.shape.last_page() {
+    fields = fields_on(tab, sheet.shape, page)
+    expect fields.size == tab.count(css("input.field"))
+    for (quantity, name) in fields {
+      expect shown(tab, name) == solution.range(quantity).text()
+      tab.click(name)
+      typed = sheet.entries.get(quantity)?.text()
+      expect tab.value(name) == (typed else "")
+      if typed is some(text) { expect shown(tab, name) == text }
+      tab.press("enter")
+    }
+  }
+
+  expect tab.stored(:local, "sheet") == json.encode(sheet) and tab.is_disabled("Undo")
 }
