@@ -62,11 +62,16 @@ main { display: grid; grid-template-columns: minmax(0, 1fr) 24rem; gap: 1.25rem;
 .arrow.zero .shaft { stroke-dasharray: 1 5 }
 
 /* Fields */
+.slot { position: relative; display: flex; width: fit-content; margin: auto }
 .field { width: 3rem; min-width: 0; height: 2.1rem; min-height: 0; padding: 0; border: 1px dashed var(--open); border-radius: .45rem; box-shadow: none; background: var(--paper); color: var(--open); font: 1.05rem var(--serif); text-align: center; text-overflow: ellipsis }
 .field::placeholder { color: inherit; opacity: 1 }
 .field:focus::placeholder { opacity: .55 }
 .field.forced { border: 1px solid transparent; background: var(--forced-wash); color: var(--forced); font-size: 1.3rem; font-style: italic }
 .field.typed { border: 1px solid var(--pencil); background: var(--paper); color: var(--ink); font-style: normal; font-weight: 600 }
+.field.narrowed { position: relative; display: grid; place-content: center; border: 1px solid var(--pencil); white-space: nowrap }
+.field.narrowed::after { content: ""; position: absolute; top: -3px; left: -3px; border: 3.5px solid var(--ink); border-radius: 50% }
+.slot .narrowed { position: absolute; min-width: 100%; pointer-events: none; print-color-adjust: exact }
+.field:focus + .narrowed { display: none }
 .cell .field.zero { border-color: transparent; background: transparent; font-size: .95rem; font-weight: 400 }
 .cell .field.zero.typed { color: var(--pencil) }
 .cell .field.zero:hover { border-color: var(--pencil) }

@@ -33,6 +33,7 @@ view Legend() {
     <li><span class="field typed positive">"2"</span>"typed"</li>
     <li><span class="field forced positive">"2"</span>"forced"</li>
     <li><span class="field">"0–2"</span>"still open"</li>
+    <li><span class="field narrowed forced">"2"</span>"narrower than typed"</li>
     <li><span class="stroke positive"></span>"must act"</li>
     <li><span class="stroke undecided"></span>"may act"</li>
     <li><span class="stroke zero"></span>"can't act"</li>

@@ -56,24 +56,33 @@ fn select_text(handle: EventHandle) {
 pub view Field(quantity: Quantity) {
   live typed = desk.sheet.entries.get(quantity)?.text() else ""
   live range = desk.solution.range(quantity)
+  live is_narrowed = desk.sheet.entries.get(quantity) is some(entry) and entry != @range
 
-  <input
-    id={id_of(quantity)}
-    class="field {standing(@range).name}"
-    class.typed={not @typed.is_empty()}
-    class.forced={@range.only() is not none}
-    class.long={max(@typed.char_count(), @range.text().char_count()) > 3}
-    class.selected={desk.selected == quantity}
-    class.culprit={desk.culprits.has(quantity)}
-    aria-label={wording.name(desk.shape, quantity)}
-    autocomplete="off"
-    placeholder={@range.text()}
-    value={@typed}
-    on.focus={
-      desk.select(quantity)
-      select_text(event.handle)
+  <div class="slot">
+    <input
+      id={id_of(quantity)}
+      class="field {standing(@range).name}"
+      class.typed={not @typed.is_empty()}
+      class.forced={@range.only() is not none}
+      class.long={max(@typed.char_count(), @range.text().char_count()) > 3}
+      class.selected={desk.selected == quantity}
+      class.culprit={desk.culprits.has(quantity)}
+      aria-label={wording.name(desk.shape, quantity)}
+      autocomplete="off"
+      placeholder={@range.text()}
+      value={@typed}
+      on.focus={
+        desk.select(quantity)
+        select_text(event.handle)
+      }
+      on.change={desk.enter(quantity, value)}
+      on.keydown={move_focus(quantity, event, value)}
+    />
+    // The answer lies over the entry until the field is picked, so it can never be taken for one.
+    if @is_narrowed {
+      <span class="field narrowed" class.forced={@range.only() is not none} class.long={@range.text().char_count() > 3}>
+        {@range.text()}
+      </span>
     }
-    on.change={desk.enter(quantity, value)}
-    on.keydown={move_focus(quantity, event, value)}
-  />
+  </div>
 }
