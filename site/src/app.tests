@@ -321,3 +321,19 @@ test "every field shows what's known, gives back its entry when picked, and save
 
   expect tab.stored(:local, "sheet") == json.encode(sheet) and tab.is_disabled("Undo")
 }
+
+test "the last page's diagonals are the totals, even where its cells are open" {
+  tab = open_example(:iwasawa)
+  tab.click("E∞")
+  expect tab.texts(css(".on-page td")).join(" ") == "1 4 8 10 8 4 1 0"
+  enter(tab, "H2", "")
+  enter(tab, "H3", "")
+  expect tab.texts(css(".on-page td")).join(" ") == "1 4 ? ? 8 4 1 ?"
+}
+
+test "during a contradiction, the last page adds up only its own entries" {
+  tab = open_example(:impossible)
+  tab.click("E∞")
+  enter(tab, "E∞(0,0)", "3")
+  expect tab.texts(css(".on-page td")).join(" ") == "3 ? ? ? ? ? ?"
+}
