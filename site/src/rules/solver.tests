@@ -1,6 +1,7 @@
 import random
 import ./helpers { dimension, rank, sheet_of, total }
 import ./shape { Cell, Shape }
+import ./sums { diagonal_sums }
 
 // A slow model. It lists every sequence that has this first page, by trying every rank.
 fn every_sequence(shape: Shape, first: Map<Quantity, Int>) -> List<Map<Quantity, Int>> {
@@ -44,9 +45,9 @@ fn agrees(sheet: Sheet, values: Map<Quantity, Int>) -> Bool {
   sheet.entries.all((it, range) => range.low <= values[it] <= (range.high else max_count))
 }
 
-test "every range is just what trying all the ranks gives" {
-  set_time_limit(120s)
-  var rng = random.new(each(0..200))
+// Draws a sheet whose first page is known, and lists every sequence that agrees with it.
+fn sheet_and_sequences(seed: Int) -> (Sheet, List<Map<Quantity, Int>>) {
+  var rng = random.new(seed)
   shape = Shape { columns: 2 + rng.below(3), rows: 2 + rng.below(2), first_page: rng.below(3) }
   var sheet = Sheet { shape }, first = Map<Quantity, Int>()
   for cell in shape.cells(shape.first_page) {
@@ -67,7 +68,12 @@ test "every range is just what trying all the ranks gives" {
     sheet.entries[chosen] = Range { low, high: low + rng.below(2) }
   }
 
-  allowed = every_sequence(shape, first).filter(values => agrees(sheet, values))
+  (sheet, every_sequence(shape, first).filter(values => agrees(sheet, values)))
+}
+
+test "every range is just what trying all the ranks gives" {
+  set_time_limit(120s)
+  (sheet, allowed) = sheet_and_sequences(each(0..200))
   solution = solve(sheet)
   expect solution.is_contradiction() == allowed.is_empty()
   if allowed.is_empty() {
@@ -79,9 +85,24 @@ test "every range is just what trying all the ranks gives" {
     return
   }
 
-  for quantity in shape.quantities() {
+  for quantity in sheet.shape.quantities() {
     taken = allowed.map(values => values[quantity]).sorted()
     expect solution.range(quantity) == Range { low: taken[0], high: taken[taken.size - 1] }
+  }
+}
+
+test "a diagonal's sum shows only if it's forced, and on the last page whenever it is" {
+  set_time_limit(120s)
+  (sheet, allowed) = sheet_and_sequences(each(0..1000))
+  if allowed.is_empty() { return }
+  (shape, solution) = (sheet.shape, solve(sheet))
+  for page in shape.first_page..=shape.last_page() {
+    for n, shown in diagonal_sums(solution, page) {
+      cells = shape.cells(page).filter(cell => cell.p + cell.q == n)
+      sums = allowed.map(values => cells.sum(cell => values[:dimension(cell)]))
+      forced = if sums.min() == sums.max() { sums.min() } else { none }
+      if shown is not none or page == shape.last_page() { expect shown == forced }
+    }
   }
 }
 
