@@ -1,8 +1,12 @@
-// The sums that are shown under a page. Each is none until all of its terms are settled.
+// The sums that are shown under a page. One that isn't known is none.
 import ./solver { Solution }
 
 pub fn diagonal_sums(solution: Solution, page: Int) -> List<Int?> {
   shape = solution.sheet.shape
+
+  // The last page's diagonals are the totals, which can be settled while their cells are open.
+  if page == shape.last_page() and not solution.is_contradiction() { return final_totals(solution) }
+
   List.filled_by(shape.diagonal_count(), n => {
     var sum = 0
     for cell in shape.diagonal(page, n) { sum += try solution.range(:dimension(cell)).only() }

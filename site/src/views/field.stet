@@ -80,7 +80,11 @@ pub view Field(quantity: Quantity) {
     />
     // The answer lies over the entry until the field is picked, so it can never be taken for one.
     if @is_narrowed {
-      <span class="field narrowed" class.forced={@range.only() is not none} class.long={@range.text().char_count() > 3}>
+      <span
+        class="field narrowed"
+        class.forced={@range.only() is not none}
+        class.long={@range.text().char_count() > 3}
+      >
         {@range.text()}
       </span>
     }
