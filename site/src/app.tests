@@ -337,3 +337,18 @@ test "during a contradiction, the last page adds up only its own entries" {
   enter(tab, "E∞(0,0)", "3")
   expect tab.texts(css(".on-page td")).join(" ") == "3 ? ? ? ? ? ?"
 }
+
+test "totals of three digits can all be read in a window 1280 wide" {
+  set_time_limit(120s)
+  tab = start_sheet("1 0 22 0 1", "1 4 6 4 1", 2)
+  tab.resize(1280, 800)
+  expect not tab.overflows_horizontally(css("html, .totals"))
+  for n, total in ["1", "0–4", "18–28", "81–92", "124–134", "81–92", "18–28", "0–4", "1"] {
+    expect shown(tab, "H{n}") == total
+
+    // A placeholder never counts as overflowing, so the same text is put in its place to measure.
+    tab.type("H{n}", total)
+    expect not tab.overflows_horizontally("H{n}")
+    tab.type("H{n}", "")
+  }
+}
