@@ -1,5 +1,5 @@
 import json
-import test_tabs { BrowserTab, css, open_tab }
+import test_tabs { BoundingBox, BrowserTab, css, open_tab }
 import ./rules/examples { Example }
 import ./rules/helpers { drawn_sheet }
 import ./rules/shape { Quantity, Shape }
@@ -350,5 +350,37 @@ test "totals of three digits can all be read in a window 1280 wide" {
     tab.type("H{n}", total)
     expect not tab.overflows_horizontally("H{n}")
     tab.type("H{n}", "")
+  }
+}
+
+// Where a field's text lies, at half an em for each character. Long text is set smaller.
+fn lettering(field: BoundingBox, quantity: Quantity, text: Str) -> BoundingBox {
+  em = if text.char_count() > 3 { 12.8 } else if quantity is :rank(_) { 14.4 } else { 20.8 }
+  width = F64(text.char_count()) * em / 2.0
+  BoundingBox {
+    x: field.x + (field.width - width) / 2.0,
+    y: field.y + (field.height - em) / 2.0,
+    width,
+    height: em,
+  }
+}
+
+test "no number is cut off or covered by another field, even on a phone" {
+  set_time_limit(120s)
+  sheet = drawn_sheet(each(0..4), each(9, 660, 6600))
+  tab = open_sheet(sheet)
+  tab.resize(320, 800)
+  for page in sheet.shape.first_page..=sheet.shape.last_page() {
+    fields = fields_on(tab, sheet.shape, page)
+    expect not tab.overflows_horizontally(css("html, .field"))
+    boxes = tab.bounding_boxes(css("input.field"))
+    for (quantity, name) in fields {
+      box = tab.bounding_box(name)
+      text = lettering(box, quantity, shown(tab, name))
+      expect text.width <= box.width - 2.0
+
+      // A later field is drawn over an earlier one.
+      expect boxes.last_where(other => other.overlaps(text)) == box
+    }
   }
 }
