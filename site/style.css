@@ -78,7 +78,6 @@ main { display: grid; grid-template-columns: minmax(0, 1fr) 24rem; gap: 1.25rem;
 .rank .field { width: 2.1rem; height: 1.3rem; border-radius: 1rem; font-size: .9rem }
 .rank .field.forced.positive:not(.typed) { background: var(--forced); color: var(--paper) }
 .app .field.long { font-size: .8rem }
-.rank .field.long { width: 3rem }
 .app .field.selected { outline: 2px solid var(--forced); outline-offset: 2px }
 .app .paper input.field.culprit { border: 2px solid var(--wrong); background: var(--wrong-wash); color: var(--wrong) }
 

@@ -1,7 +1,7 @@
 // One page of the spectral sequence. Its fields lie over a drawing of its axes and arrows.
 import ../desk
 import ../rules/shape { Cell }
-import ./field { Field, standing }
+import ./field { Field, room_for, standing }
 
 // These are in the drawing's own units. A cell's box is smaller than its step, to leave a gap.
 const step_x = 100.0
@@ -9,6 +9,9 @@ const step_y = 76.0
 const margin = 36.0
 const box_reach_x = 32.0
 const box_reach_y = 24.0
+
+// The board scrolls once its columns would be narrower than this many rem.
+const narrowest_column = 4.25
 
 type Point { x: F64, y: F64 }
 
@@ -35,6 +38,15 @@ fn covered(cell: Cell) -> F64 {
   1.0 / max(across, down)
 }
 
+// The width in rem that a column needs, if no field is to cover another's text. An odd page's
+// ranks lie beside its cells, and an even page's lie between its rows.
+fn column_room(page: Int) -> F64 {
+  var for_cell = 0.0, for_rank = 0.0
+  for cell in desk.shape.cells(page) { for_cell = max(for_cell, room_for(:dimension(cell))) }
+  for cell in desk.arrows_on(page) { for_rank = max(for_rank, room_for(:rank(cell))) }
+  max(narrowest_column, if page % 2 == 1 { for_cell + for_rank } else { max(for_cell, for_rank) })
+}
+
 live lit_diagonal: Int? = match desk.selected {
   some(:total(n)) => n
   some(:dimension(cell)) => cell.p + cell.q
@@ -46,7 +58,7 @@ pub view Board() {
   live arrows = desk.arrows_on(desk.page)
 
   <div class="board-scroller">
-    <div class="board" style.min-width="{@width * 0.68}px" style.max-width="{@width * 1.1}px">
+    <div class="board" style.min-width="{@width / step_x * column_room(desk.page)}rem" style.max-width="{@width * 1.1}px">
       <svg viewBox="0 0 {@width} {@height}" aria-hidden="true">
         for cell in @cells key (cell.p, cell.q) { <Square cell={cell}/> }
         <Axes/>

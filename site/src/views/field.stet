@@ -53,8 +53,17 @@ fn select_text(handle: EventHandle) {
   if browser.event_of(handle)?.target?.as<HTMLInputElement>() is some(input) { input.select() }
 }
 
+fn typed_text(quantity: Quantity) -> Text { desk.sheet.entries.get(quantity)?.text() else "" }
+
+fn longest_text(quantity: Quantity) -> Int {
+  max(typed_text(quantity).char_count(), desk.solution.range(quantity).text().char_count())
+}
+
+// The width in rem that a field's text needs. Short text is set larger, so it needs a minimum.
+pub fn room_for(quantity: Quantity) -> F64 { max(2.1, 0.125 + 0.5 * F64(longest_text(quantity))) }
+
 pub view Field(quantity: Quantity) {
-  live typed = desk.sheet.entries.get(quantity)?.text() else ""
+  live typed = typed_text(quantity)
   live range = desk.solution.range(quantity)
   live is_narrowed = desk.sheet.entries.get(quantity) is some(entry) and entry != @range
 
@@ -64,9 +73,10 @@ pub view Field(quantity: Quantity) {
       class="field {standing(@range).name}"
       class.typed={not @typed.is_empty()}
       class.forced={@range.only() is not none}
-      class.long={max(@typed.char_count(), @range.text().char_count()) > 3}
+      class.long={longest_text(quantity) > 3}
       class.selected={desk.selected == quantity}
       class.culprit={desk.culprits.has(quantity)}
+      style.min-width="{room_for(quantity)}rem"
       aria-label={wording.name(desk.shape, quantity)}
       autocomplete="off"
       placeholder={@range.text()}
