@@ -384,3 +384,11 @@ test "no number is cut off or covered by another field, even on a phone" {
     }
   }
 }
+
+test "after Enter, a digit replaces the number that was just typed" {
+  set_time_limit(120s)
+  tab = open_example(:hopf)
+  tab.click("E2(0,1)")
+  for key in ["2", "enter", "3", "enter"] { tab.press(key) }
+  expect tab.value("E2(0,1)") == "3"
+}
