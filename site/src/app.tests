@@ -392,3 +392,17 @@ test "after Enter, a digit replaces the number that was just typed" {
   for key in ["2", "enter", "3", "enter"] { tab.press(key) }
   expect tab.value("E2(0,1)") == "3"
 }
+
+test "typing replaces what a field holds, whatever Enter did with it" {
+  set_time_limit(120s)
+  tab = open_example(:hopf)
+  name = each("E2(0,1)", "d2(0,1)", "H1")
+
+  // These are kept, left unchanged, respelled, narrowed, refused and erased.
+  for text in ["12", "3", "03", ">=1", "0..4", "?", "3x", ""] {
+    enter(tab, name, text)
+    tab.press("3")
+    tab.press("enter")
+    expect (text, tab.value(name)) == (text, "3")
+  }
+}
