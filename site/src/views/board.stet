@@ -58,7 +58,11 @@ pub view Board() {
   live arrows = desk.arrows_on(desk.page)
 
   <div class="board-scroller">
-    <div class="board" style.min-width="{@width / step_x * column_room(desk.page)}rem" style.max-width="{@width * 1.1}px">
+    <div
+      class="board"
+      style.min-width="{@width / step_x * column_room(desk.page)}rem"
+      style.max-width="{@width * 1.1}px"
+    >
       <svg viewBox="0 0 {@width} {@height}" aria-hidden="true">
         for cell in @cells key (cell.p, cell.q) { <Square cell={cell}/> }
         <Axes/>

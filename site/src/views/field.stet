@@ -53,6 +53,15 @@ fn select_text(handle: EventHandle) {
   if browser.event_of(handle)?.target?.as<HTMLInputElement>() is some(input) { input.select() }
 }
 
+// A change can respell a field's text or put the old text back, and that drops its selection.
+action select_again(quantity: Quantity) {
+  restart if running
+
+  await next_draw()
+  still_picked = document.query_selector("#{id_of(quantity)}:focus")
+  if still_picked?.as<HTMLInputElement>() is some(input) { input.select() }
+}
+
 fn typed_text(quantity: Quantity) -> Text { desk.sheet.entries.get(quantity)?.text() else "" }
 
 fn longest_text(quantity: Quantity) -> Int {
@@ -85,8 +94,17 @@ pub view Field(quantity: Quantity) {
         desk.select(quantity)
         select_text(event.handle)
       }
-      on.change={desk.enter(quantity, value)}
-      on.keydown={move_focus(quantity, event, value)}
+      on.change={
+        desk.enter(quantity, value)
+        select_again(quantity)
+      }
+      on.keydown={
+        if event.key == "Enter" {
+          select_text(event.handle)
+        } else {
+          move_focus(quantity, event, value)
+        }
+      }
     />
     // The answer lies over the entry until the field is picked, so it can never be taken for one.
     if @is_narrowed {
