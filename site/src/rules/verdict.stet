@@ -66,14 +66,12 @@ fn obstruction(sheet: Sheet) -> List<Quantity>? {
   var network = Network(sheet.shape)
   refuted = try find_clash(with_zeros(sheet, ranks), ranks, edit network)
   named = refuted.sheet.entries.keys().filter(it => not ranks.has(it)).sorted_by(it => it.order())
+
+  // What was refuted is just the named entries and the zeros.
   prove every values: Values {
     if sheet.keeping(named).allows(values) and degenerates(sheet.shape, values) {
       refuted.sheet.allows(values)
     }
-  }
-
-  prove every values: Values {
-    if sheet.allows(values) { sheet.keeping(named).allows(values) }
   }
 
   named
