@@ -1,11 +1,13 @@
 // The proof that the alternating sum of the diagonals is the same on every page. Each arrow joins
 // one diagonal to the next, so it takes as much from the even diagonals as from the odd ones.
-import ./sequence { Values, diagonal_sum, is_sequence, rank_in, rank_out, turns_rightly }
+import ./sequence {
+  Values, diagonal_sum, final_page, is_sequence, rank_out, top_degree, turns_rightly,
+}
 import ./shape { Cell, Shape }
 
 // The alternating sum of the first `count` diagonals of a page.
 pub spec fn alternating_sum(shape: Shape, values: Values, page: Int, count: Int) -> Int {
-  require 0 <= page <= shape.last_page() and 0 <= count <= shape.diagonal_count()
+  require 0 <= page <= final_page(shape) and 0 <= count <= top_degree(shape) + 1
 
   if count == 0 { return 0 }
   n = count - 1
@@ -14,20 +16,20 @@ pub spec fn alternating_sum(shape: Shape, values: Values, page: Int, count: Int)
 }
 
 pub proof fn alternating_sum_is_kept(shape: Shape, values: Values, page: Int) {
-  require is_sequence(shape, values) and shape.first_page <= page <= shape.last_page()
-  claim alternating_sum(shape, values, page, shape.diagonal_count())
-    == alternating_sum(shape, values, shape.first_page, shape.diagonal_count())
+  require is_sequence(shape, values) and shape.first_page <= page <= final_page(shape)
+  claim alternating_sum(shape, values, page, top_degree(shape) + 1)
+    == alternating_sum(shape, values, shape.first_page, top_degree(shape) + 1)
 
   if page > shape.first_page {
     alternating_sum_is_kept(shape, values, page - 1)
-    losses_cancel(shape, values, page - 1, shape.diagonal_count())
-    nothing_leaves(shape, values, page - 1, shape.diagonal_count() - 1, shape.columns)
+    losses_cancel(shape, values, page - 1, top_degree(shape) + 1)
+    nothing_leaves(shape, values, page - 1, top_degree(shape), shape.columns)
   }
 }
 
 // The ranks of the arrows that leave diagonal n from its first `columns` columns.
 spec fn leaving(shape: Shape, values: Values, page: Int, n: Int, columns: Int) -> Int {
-  require 0 <= page <= shape.last_page() and -1 <= n <= shape.diagonal_count()
+  require 0 <= page <= final_page(shape) and -1 <= n <= top_degree(shape) + 1
   require columns <= shape.columns
 
   if columns <= 0 { return 0 }
@@ -37,8 +39,8 @@ spec fn leaving(shape: Shape, values: Values, page: Int, n: Int, columns: Int) -
 
 // Among the first `count` diagonals, only what leaves the last of them is unmatched.
 proof fn losses_cancel(shape: Shape, values: Values, page: Int, count: Int) {
-  require is_sequence(shape, values) and shape.first_page <= page < shape.last_page()
-  require 0 <= count <= shape.diagonal_count()
+  require is_sequence(shape, values) and shape.first_page <= page < final_page(shape)
+  require 0 <= count <= top_degree(shape) + 1
 
   spec unmatched = leaving(shape, values, page, count - 1, shape.columns)
   claim alternating_sum(shape, values, page + 1, count)
@@ -56,8 +58,8 @@ proof fn losses_cancel(shape: Shape, values: Values, page: Int, count: Int) {
 
 // A diagonal loses what leaves it, and what leaves the one before it, `page` columns to the left.
 proof fn diagonal_turns(shape: Shape, values: Values, page: Int, n: Int, columns: Int) {
-  require is_sequence(shape, values) and shape.first_page <= page < shape.last_page()
-  require 0 <= n < shape.diagonal_count() and 0 <= columns <= shape.columns
+  require is_sequence(shape, values) and shape.first_page <= page < final_page(shape)
+  require 0 <= n <= top_degree(shape) and 0 <= columns <= shape.columns
   claim diagonal_sum(shape, values, page + 1, n, columns)
     == diagonal_sum(shape, values, page, n, columns)
       - leaving(shape, values, page, n, columns)
@@ -71,7 +73,7 @@ proof fn diagonal_turns(shape: Shape, values: Values, page: Int, n: Int, columns
 
 // No arrow leaves the last `page` columns.
 proof fn right_edge_is_quiet(shape: Shape, values: Values, page: Int, n: Int, columns: Int) {
-  require 0 <= page <= shape.last_page() and -1 <= n <= shape.diagonal_count()
+  require 0 <= page <= final_page(shape) and -1 <= n <= top_degree(shape) + 1
   require shape.columns - page <= columns <= shape.columns
   decreases columns + page
   claim leaving(shape, values, page, n, columns)
@@ -82,7 +84,7 @@ proof fn right_edge_is_quiet(shape: Shape, values: Values, page: Int, n: Int, co
 
 // No arrow comes into the first diagonal, or leaves the last.
 proof fn nothing_leaves(shape: Shape, values: Values, page: Int, n: Int, columns: Int) {
-  require 0 <= page <= shape.last_page() and (n == -1 or n == shape.diagonal_count() - 1)
+  require 0 <= page <= final_page(shape) and (n == -1 or n == top_degree(shape))
   require 0 <= columns <= shape.columns
   claim leaving(shape, values, page, n, columns) == 0
 

@@ -10,7 +10,11 @@ pub type Count = Int where 0 <= it <= max_count
 pub data Range { low: Count = 0, high: Count? = none }
 Range is Json
 
-pub fn Range.exactly(count: Count) -> Range { Range { low: count, high: count } }
+pub fn Range.exactly(count: Count) -> Range {
+  claim result.low == count and result.high == count
+
+  Range { low: count, high: count }
+}
 
 pub spec fn Range.has(self, number: Int) -> Bool {
   @low <= number and (if @high is some(high) { number <= high } else { true })

@@ -1,6 +1,7 @@
 // What it means for numbers to be a spectral sequence. Every claim about the solver is stated in
-// these terms, and none of this runs.
-import ./shape { Cell, Quantity, Shape }
+// these terms, and none of this runs. It calls none of shape.stet's functions, so that a slip there
+// can't change what the claims mean.
+import ./shape { Cell, Quantity, Shape, max_side }
 
 // A whole number for each dimension, rank and total. One that's left out is 0.
 pub type Values = Map<Quantity, Size>
@@ -11,22 +12,66 @@ pub spec fn value(values: Values, quantity: Quantity) -> Int {
   values.get(quantity) else 0
 }
 
+spec fn is_in_grid(shape: Shape, p: Int, q: Int) -> Bool {
+  0 <= p < shape.columns and 0 <= q < shape.rows
+}
+
+// On page r, an arrow runs r cells right and r - 1 cells down.
+pub spec fn arrow_fits(shape: Shape, r: Int, p: Int, q: Int) -> Bool {
+  is_in_grid(shape, p, q) and is_in_grid(shape, p + r, q - (r - 1))
+}
+
+// E∞ is the earliest page after the first on which no arrow fits.
+pub spec fn final_page(shape: Shape) -> Int { quiet_page_from(shape, shape.first_page + 1) }
+
+// From page 1 on, no arrow has more room than the one that leaves the top left corner.
+spec fn quiet_page_from(shape: Shape, r: Int) -> Int {
+  require 1 <= r <= max_side
+  decreases max_side - r
+  claim r <= result <= max_side
+  claim not arrow_fits(shape, result, 0, shape.rows - 1)
+  claim result == r or arrow_fits(shape, result - 1, 0, shape.rows - 1)
+
+  if arrow_fits(shape, r, 0, shape.rows - 1) { quiet_page_from(shape, r + 1) } else { r }
+}
+
+pub spec fn is_cell(shape: Shape, cell: Cell) -> Bool {
+  shape.first_page <= cell.page <= final_page(shape) and is_in_grid(shape, cell.p, cell.q)
+}
+
+pub spec fn is_arrow(shape: Shape, from: Cell) -> Bool {
+  shape.first_page <= from.page and arrow_fits(shape, from.page, from.p, from.q)
+}
+
+// The diagonals run from 0, through the bottom left corner, to this, through the top right.
+pub spec fn top_degree(shape: Shape) -> Int { (shape.columns - 1) + (shape.rows - 1) }
+
+pub spec fn is_quantity(shape: Shape, quantity: Quantity) -> Bool {
+  match quantity {
+    :dimension(cell) => is_cell(shape, cell)
+    :rank(cell) => is_arrow(shape, cell)
+    :total(n) => 0 <= n <= top_degree(shape)
+  }
+}
+
 pub spec fn held(shape: Shape, values: Values, cell: Cell) -> Int {
-  if shape.has_cell(cell) { value(values, :dimension(cell)) } else { 0 }
+  if is_cell(shape, cell) { value(values, :dimension(cell)) } else { 0 }
 }
 
 pub spec fn rank_out(shape: Shape, values: Values, cell: Cell) -> Int {
-  if shape.has_arrow_from(cell) { value(values, :rank(cell)) } else { 0 }
+  if is_arrow(shape, cell) { value(values, :rank(cell)) } else { 0 }
 }
 
 pub spec fn rank_in(shape: Shape, values: Values, cell: Cell) -> Int {
-  if shape.has_cell(cell) { rank_out(shape, values, cell.source()) } else { 0 }
+  if not is_cell(shape, cell) { return 0 }
+  r = cell.page
+  rank_out(shape, values, Cell { page: r, p: cell.p - r, q: cell.q + (r - 1) })
 }
 
 // Each arrow's rank is subtracted from both of its ends to give the next page.
 pub spec fn turns_rightly(shape: Shape, values: Values, cell: Cell) -> Bool {
-  if shape.has_cell(cell) and cell.page < shape.last_page() {
-    held(shape, values, cell.on_page(cell.page + 1))
+  if is_cell(shape, cell) and cell.page < final_page(shape) {
+    held(shape, values, Cell { ..cell, page: cell.page + 1 })
       == held(shape, values, cell) - rank_in(shape, values, cell) - rank_out(shape, values, cell)
   } else {
     true
@@ -35,7 +80,7 @@ pub spec fn turns_rightly(shape: Shape, values: Values, cell: Cell) -> Bool {
 
 // The sum of the dimensions with p + q = n, in the first `columns` columns of a page.
 pub spec fn diagonal_sum(shape: Shape, values: Values, page: Int, n: Int, columns: Int) -> Int {
-  require 0 <= page <= shape.last_page() and 0 <= n <= shape.diagonal_count()
+  require 0 <= page <= final_page(shape) and 0 <= n <= top_degree(shape) + 1
   require 0 <= columns <= shape.columns
 
   if columns == 0 { return 0 }
@@ -45,8 +90,8 @@ pub spec fn diagonal_sum(shape: Shape, values: Values, page: Int, n: Int, column
 
 pub spec fn is_sequence(shape: Shape, values: Values) -> Bool {
   (every cell: Cell { turns_rightly(shape, values, cell) })
-    and (every n in 0..shape.diagonal_count() {
-      value(values, :total(n)) == diagonal_sum(shape, values, shape.last_page(), n, shape.columns)
+    and (every n in 0..=top_degree(shape) {
+      value(values, :total(n)) == diagonal_sum(shape, values, final_page(shape), n, shape.columns)
     })
 }
 

@@ -1,5 +1,6 @@
 // The geometry of a stack of grids: which cells, arrows and diagonals it has.
 import json { Json }
+import ./sequence { final_page, is_arrow, is_cell, is_quantity, top_degree }
 
 pub const max_side = 12
 
@@ -29,26 +30,43 @@ pub fn Quantity.order(self) -> (Int, Int, Int, Int) {
 }
 
 // On page r, an arrow runs r cells right and r - 1 cells down.
-pub fn Cell.target(self) -> Cell { Cell { page: @page, p: @p + @page, q: @q - @page + 1 } }
+pub fn Cell.target(self) -> Cell {
+  claim result.page == @page and result.p - @p == @page and @q - result.q == @page - 1
 
-pub fn Cell.source(self) -> Cell { Cell { page: @page, p: @p - @page, q: @q + @page - 1 } }
+  Cell { page: @page, p: @p + @page, q: @q - @page + 1 }
+}
+
+pub fn Cell.source(self) -> Cell {
+  claim result.page == @page and @p - result.p == @page and result.q - @q == @page - 1
+
+  Cell { page: @page, p: @p - @page, q: @q + @page - 1 }
+}
 
 pub fn Cell.on_page(self, page: Int) -> Cell { Cell { ..self, page } }
 
 // The page E∞, by which every arrow is too long for the grid.
 pub fn Shape.last_page(self) -> Int {
+  claim result == final_page(self)
   claim @first_page < result <= max_side
 
   max(@first_page, min(@columns - 1, @rows)) + 1
 }
 
-pub fn Shape.diagonal_count(self) -> Int { @columns + @rows - 1 }
+pub fn Shape.diagonal_count(self) -> Int {
+  claim result == top_degree(self) + 1
+
+  @columns + @rows - 1
+}
 
 pub fn Shape.has_cell(self, cell: Cell) -> Bool {
+  claim result == is_cell(self, cell)
+
   @first_page <= cell.page <= @last_page() and 0 <= cell.p < @columns and 0 <= cell.q < @rows
 }
 
 pub fn Shape.has_arrow_from(self, cell: Cell) -> Bool {
+  claim result == is_arrow(self, cell)
+
   // Stopping at the last page leaves out no arrow.
   claim if result { cell.page < @last_page() }
 
@@ -56,6 +74,8 @@ pub fn Shape.has_arrow_from(self, cell: Cell) -> Bool {
 }
 
 pub fn Shape.has(self, quantity: Quantity) -> Bool {
+  claim result == is_quantity(self, quantity)
+
   match quantity {
     :dimension(cell) => @has_cell(cell)
     :rank(cell) => @has_arrow_from(cell)

@@ -18,3 +18,18 @@ test "a 3 by 2 grid has two pages of six cells, one arrow and four totals" {
   expect Set.of(shape.quantities()).size == 17
   expect shape.quantities().all(quantity => shape.has(quantity))
 }
+
+test "every grid lists each of its quantities once" {
+  shape = Shape { columns: each(1..=12), rows: each(1..=12), first_page: each(0..=2) }
+  var nearby = List.filled_by(25, n => Quantity.total(n - 1))
+  for page in -1..=13 {
+    for p in -1..=shape.columns {
+      for q in -1..=shape.rows {
+        nearby.extend([:dimension(Cell { page, p, q }), :rank(Cell { page, p, q })])
+      }
+    }
+  }
+
+  (listed, wanted) = (shape.quantities(), nearby.filter(it => shape.has(it)))
+  expect listed.size == wanted.size and Set.of(listed) == Set.of(wanted)
+}

@@ -18,7 +18,15 @@ pub spec fn Sheet.allows(self, values: Values) -> Bool {
   is_sequence(@shape, values) and are_within(@entries, values)
 }
 
-pub fn range_in(ranges: Ranges, quantity: Quantity) -> Range { ranges.get(quantity) else Range {} }
+pub fn range_in(ranges: Ranges, quantity: Quantity) -> Range {
+  claim if ranges.get(quantity) is some(range) {
+    result == range
+  } else {
+    result.low == 0 and result.high is none
+  }
+
+  ranges.get(quantity) else Range {}
+}
 
 // The same sheet with just these of its entries.
 pub fn Sheet.keeping(self, kept: [Quantity]) -> Sheet {

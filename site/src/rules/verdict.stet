@@ -1,9 +1,9 @@
 // What the page says of the arrows as a whole.
 import ./editing { with_zeros }
 import ./network { Network }
-import ./sequence { Values, degenerates, value }
+import ./sequence { Values, degenerates, is_arrow, value }
 import ./shape { Quantity }
-import ./sheet { Sheet, range_in }
+import ./sheet { Sheet }
 import ./solver { Solution, find_clash }
 
 // `some_must_act` has the entries that couldn't all hold if no arrow acted.
@@ -55,7 +55,9 @@ pub fn judge(solution: Solution) -> Verdict {
 
 // Supposes that every rank is 0, and gives the entries that then clash, if any do.
 fn obstruction(sheet: Sheet) -> List<Quantity>? {
-  proved require every rank in sheet.shape.ranks() { range_in(sheet.entries, rank).has(0) }
+  proved require every quantity, typed in sheet.entries {
+    if quantity is :rank(cell) and is_arrow(sheet.shape, cell) { typed.has(0) }
+  }
 
   claim (result is none) == can_degenerate(sheet)
   claim if result is some(named) {
