@@ -1,21 +1,70 @@
 // Changes to a whole sheet.
 import ./range { Range }
-import ./shape { Quantity, Shape }
+import ./sequence { final_page, is_quantity }
+import ./shape { Cell, Quantity, Shape }
 import ./sheet { Sheet }
 import ./solver { Solution }
 
+// What a place on the new grid was called on the old one. E∞ is E∞ on both, whatever its number, so
+// a page that has only now come before E∞ is new.
+spec fn former_name(place: Quantity, from: Shape, to: Shape) -> Quantity? {
+  :dimension(cell) = place else return place
+  if cell.page == final_page(to) {
+    return Quantity.dimension(Cell { ..cell, page: final_page(from) })
+  }
+
+  if cell.page == final_page(from) { none } else { place }
+}
+
 // Entries on E∞ stay on E∞, and those that the new grid has no place for are dropped.
 pub fn resized(sheet: Sheet, shape: Shape) -> Sheet {
+  claim result.shape == shape and result.title == sheet.title
   claim every quantity, _ in result.entries { shape.has(quantity) }
+
+  // Each place on the new grid holds just what it held on the old one.
+  claim every place: Quantity {
+    if is_quantity(shape, place) {
+      if former_name(place, sheet.shape, shape) is some(former) {
+        result.entries.get(place) == sheet.entries.get(former)
+      } else {
+        not result.entries.has(place)
+      }
+    }
+  }
+
+  // Making the grid larger loses nothing.
+  claim if is_enlarged(sheet, shape) { result.entries.size == sheet.entries.size }
 
   var moved = Sheet { title: sheet.title, shape }
   for quantity, range in sheet.entries {
+    invariant every place: Quantity {
+      moved.entries.get(place)
+        == (if is_quantity(shape, place)
+            and former_name(place, sheet.shape, shape) is some(former)
+            and not _rest.has(former) {
+              sheet.entries.get(former)
+            } else {
+              none
+            })
+    }
+
+    invariant if is_enlarged(sheet, shape) {
+      moved.entries.size + _rest.size() == sheet.entries.size
+    }
+
     if carried(quantity, sheet.shape, shape) is some(place) and shape.has(place) {
       moved.entries[place] = range
     }
   }
 
   moved
+}
+
+spec fn is_enlarged(sheet: Sheet, shape: Shape) -> Bool {
+  shape.columns >= sheet.shape.columns
+    and shape.rows >= sheet.shape.rows
+    and shape.first_page == sheet.shape.first_page
+    and (every quantity, _ in sheet.entries { is_quantity(sheet.shape, quantity) })
 }
 
 fn carried(quantity: Quantity, from: Shape, to: Shape) -> Quantity? {
@@ -29,6 +78,13 @@ fn carried(quantity: Quantity, from: Shape, to: Shape) -> Quantity? {
 
 // The cells of the first page that have no entry, and may or may not be zero.
 pub fn blanks(solution: Solution) -> List<Quantity> {
+  // Filling these in overwrites no entry, and leaves the later pages alone.
+  claim every quantity in result {
+    not solution.sheet.entries.has(quantity)
+      and quantity is :dimension(cell)
+      and cell.page == solution.sheet.shape.first_page
+  }
+
   shape = solution.sheet.shape
   shape.cells(shape.first_page).map(cell => Quantity.dimension(cell)).filter(quantity => {
     range = solution.range(quantity)
