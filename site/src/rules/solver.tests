@@ -1,5 +1,8 @@
 import random
+import ./drawing { large_sheet, overstepped, scribbled, small_sheet }
 import ./helpers { dimension, rank, sheet_of, total }
+import ./model { Fate, Tally, agrees, fates_of, tally, unlimited }
+import ./range { Count }
 import ./shape { Cell, Shape }
 import ./sums { diagonal_sums }
 
@@ -41,10 +44,6 @@ fn with_each_rank(values: Map<Quantity, Int>, r: Int, p: Int, q: Int) -> List<Ma
   })
 }
 
-fn agrees(sheet: Sheet, values: Map<Quantity, Int>) -> Bool {
-  sheet.entries.all((it, range) => range.low <= values[it] <= (range.high else max_count))
-}
-
 // Draws a sheet whose first page is known, and lists every sequence that agrees with it.
 fn sheet_and_sequences(seed: Int) -> (Sheet, List<Map<Quantity, Int>>) {
   var rng = random.new(seed)
@@ -71,17 +70,36 @@ fn sheet_and_sequences(seed: Int) -> (Sheet, List<Map<Quantity, Int>>) {
   (sheet, every_sequence(shape, first).filter(values => agrees(sheet, values)))
 }
 
+fn network_holding(sheet: Sheet) -> Network {
+  var network = Network(sheet.shape)
+  for quantity, range in sheet.entries { _ = network.hold(quantity, range) }
+  network
+}
+
+// The network proposes how many classes meet each fate, and the model works out all the rest. So
+// this is a spectral sequence, whatever is wrong with the solver.
+fn recounted(fates: [Fate], network: Network) -> Tally {
+  proposed = network.values()
+  tally(fates, fates.map(fate => Int(proposed[fate.counted_by])))
+}
+
+// Without any one of the blamed entries, the model accepts a sequence that agrees with the others.
+fn expect_no_needless_blame(solution: Solution) {
+  (culprits, fates) = (solution.culprits(), fates_of(solution.sheet.shape))
+  expect culprits.size >= 2
+  for spared in culprits {
+    others = solution.sheet.keeping(culprits.filter(it => it != spared))
+    expect agrees(others, recounted(fates, network_holding(others)))
+  }
+}
+
 test "every range is just what trying all the ranks gives" {
   set_time_limit(120s)
   (sheet, allowed) = sheet_and_sequences(each(0..200))
   solution = solve(sheet)
   expect solution.is_contradiction() == allowed.is_empty()
   if allowed.is_empty() {
-    culprits = solution.culprits()
-    for spared in culprits {
-      expect not solve(sheet.keeping(culprits.filter(it => it != spared))).is_contradiction()
-    }
-
+    expect_no_needless_blame(solution)
     return
   }
 
@@ -89,6 +107,79 @@ test "every range is just what trying all the ranks gives" {
     taken = allowed.map(values => values[quantity]).sorted()
     expect solution.range(quantity) == Range { low: taken[0], high: taken[taken.size - 1] }
   }
+}
+
+// Looks for a sequence at each end of each range. Between them, those that the model accepts have
+// to span the ranges exactly.
+fn expect_narrowest_ranges(sheet: Sheet) {
+  (solution, fates, open_above) = (solve(sheet), fates_of(sheet.shape), unlimited(sheet))
+  expect not solution.is_contradiction()
+  var network = network_holding(sheet), least = Tally(), most = Tally()
+  for quantity in sheet.shape.quantities() {
+    range = solution.range(quantity)
+    for end in [range.low, range.high else range.low] {
+      if least.has(quantity) and least[quantity] <= end <= most[quantity] { continue }
+      _ = network.hold(quantity, Range.exactly(end))
+      values = recounted(fates, network)
+      expect agrees(sheet, values)
+      for other, value in values {
+        least[other] = min(value, least.get(other) else value)
+        most[other] = max(value, most.get(other) else value)
+      }
+
+      network.release(quantity)
+      _ = network.hold(quantity, range_in(sheet.entries, quantity))
+    }
+  }
+
+  for quantity, low in least {
+    high = if open_above.has(quantity) { none } else { Count.of(most[quantity]) }
+    expect (quantity, solution.range(quantity)) == (quantity, Range { low, high })
+  }
+}
+
+test "ranges are as narrow as they can be, however little is known" {
+  set_time_limit(120s)
+  expect_narrowest_ranges(small_sheet(each(0..1000)))
+}
+
+test "ranges are as narrow as they can be on large sheets" {
+  set_time_limit(120s)
+  expect_narrowest_ranges(large_sheet(each(0..80)))
+}
+
+test "a number just outside its range is a contradiction, with no needless blame" {
+  set_time_limit(120s)
+  seed = each(0..1000)
+  solution = solve(overstepped(seed, small_sheet(seed)) else return)
+  expect solution.is_contradiction()
+  expect_no_needless_blame(solution)
+}
+
+test "there's no needless blame on large sheets" {
+  set_time_limit(120s)
+  seed = each(0..80)
+  solution = solve(overstepped(seed, large_sheet(seed)) else return)
+  expect solution.is_contradiction()
+  expect_no_needless_blame(solution)
+}
+
+test "entries at random get the narrowest ranges, or no needless blame" {
+  set_time_limit(120s)
+  var contradictions = 0
+  for seed in 0..1000 {
+    sheet = scribbled(seed, small_sheet(seed))
+    solution = solve(sheet)
+    if solution.is_contradiction() {
+      contradictions += 1
+      expect_no_needless_blame(solution)
+    } else {
+      expect_narrowest_ranges(sheet)
+    }
+  }
+
+  // Make sure that plenty of both kinds were drawn.
+  expect 250 <= contradictions <= 750
 }
 
 test "a diagonal's sum shows only if it's forced, and on the last page whenever it is" {

@@ -1,0 +1,102 @@
+// Sheets of any size and any kind, drawn from a seed.
+import random
+import ./chain { explain }
+import ./model { fates_of, tally }
+import ./range { Range }
+import ./shape { Quantity, Shape, Side }
+import ./sheet { Sheet }
+import ./solver { solve }
+import ./typing { max_entry }
+
+// Up to 6 by 6, with numbers so small that they often leave no slack.
+pub fn small_sheet(seed: Int) -> Sheet { agreeing_sheet(seed, 2, 6, [1, 2]) }
+
+// Up to the largest grid, and the largest numbers that can be typed.
+pub fn large_sheet(seed: Int) -> Sheet {
+  agreeing_sheet(seed, [1, 6, 10, 12][seed % 4], 12, [1, 3, 40, 4000])
+}
+
+// Each entry is a range round its value in one drawn sequence. One of `scales` is the most classes
+// that meet any fate in it.
+fn agreeing_sheet(seed: Int, shortest: Side, longest: Side, scales: [Int]) -> Sheet {
+  var rng = random.new(seed)
+  columns = shortest + rng.below(longest - shortest + 1)
+  rows = shortest + rng.below(longest - shortest + 1)
+  shape = Shape { columns, rows, first_page: rng.below(3) }
+  (fates, most, rarity) = (fates_of(shape), one_of(edit rng, scales), 1 + rng.below(5))
+  counts = fates.map(_ => if rng.below(rarity) == 0 { 1 + rng.below(most) } else { 0 })
+  values = tally(fates, counts)
+
+  // Out of 16, how much of each part of the sheet is typed, and how much of that is vague.
+  typed_share = List.filled_by(
+    5,
+    part => one_of(edit rng, if part < 2 { [0, 8, 14, 16, 16] } else { [0, 0, 1, 2, 8] }),
+  )
+  vague_share = one_of(edit rng, [0, 0, 4, 16])
+
+  var sheet = Sheet { shape }, quantities = values.keys()
+  rng.shuffle(edit quantities)
+  for quantity in quantities {
+    value = values[quantity]
+    if rng.below(16) >= typed_share[part_of(shape, quantity)] or value > max_entry { continue }
+    low = max(value - rng.below(most), 0)
+    high = min(value + rng.below(most), max_entry)
+    vague = one_of(edit rng, [Range { low, high }, Range { low }, Range { high }, Range {}])
+    sheet.entries[quantity] = if rng.below(16) < vague_share { vague } else { Range.exactly(value) }
+  }
+
+  sheet
+}
+
+// The first page and the totals come first, since they're often typed in full.
+fn part_of(shape: Shape, quantity: Quantity) -> Int {
+  match quantity {
+    :dimension(cell) if cell.page == shape.first_page => 0
+    :total(_) => 1
+    :dimension(cell) => if cell.page == shape.last_page() { 2 } else { 3 }
+    :rank(_) => 4
+  }
+}
+
+// Types a number just outside its range, which makes the narrowest of contradictions. The entries
+// are then shuffled, since their order decides which reason is found. It's none if nothing's
+// limited.
+pub fn overstepped(seed: Int, take sheet: Sheet) -> Sheet? {
+  var rng = random.new(seed), slips = List<(Quantity, Range)>()
+  solution = solve(sheet)
+  for quantity in sheet.shape.quantities().filter(it => not sheet.entries.has(it)) {
+    range = solution.range(quantity)
+    if 0 < range.low <= max_entry { slips.push((quantity, Range { high: range.low - 1 })) }
+    if range.high is some(high) and high < max_entry {
+      slips.push((quantity, Range { low: high + 1 }))
+    }
+  }
+
+  // Most reasons are short, so take the longest of several.
+  (quantity, range) = try rng.sample(slips, min(slips.size, 20))
+    .max_by(it => explain(solution.ledger, it.0).entries.size)
+  sheet.entries[quantity] = range
+  shuffled(edit rng, sheet)
+}
+
+// Retypes a few numbers at random, which may cause several contradictions at once, or none.
+pub fn scribbled(seed: Int, take sheet: Sheet) -> Sheet {
+  var rng = random.new(seed)
+  quantities = sheet.shape.quantities()
+  for _ in 0..1 + rng.below(4) {
+    low = rng.below(4)
+    high = low + rng.below(2)
+    sheet.entries[one_of(edit rng, quantities)] =
+      one_of(edit rng, [Range { low, high }, Range { low }, Range { high }])
+  }
+
+  shuffled(edit rng, sheet)
+}
+
+fn shuffled(edit rng: random.Rng, sheet: Sheet) -> Sheet {
+  var order = sheet.entries.keys()
+  rng.shuffle(edit order)
+  Sheet { ..sheet, entries: Map.of(order, it => (it, sheet.entries[it])) }
+}
+
+fn one_of<T: Copy>(edit rng: random.Rng, choices: [T]) -> T { choices[rng.below(choices.size)] }
