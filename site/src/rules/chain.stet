@@ -22,7 +22,7 @@ pub data Link {
   right: List<Term>,
 }
 
-// `entries` are the typed values that the links rest on.
+// `entries` are the typed values that the answer rests on.
 pub data Chain { entries: List<Quantity> = [], links: List<Link> = [] }
 
 type End = low | high
@@ -50,7 +50,10 @@ type Draft {
 
 pub fn explain(ledger: Ledger, quantity: Quantity) -> Chain {
   goals = End.all.filter_map(end => premise_for(ledger, quantity, end, ledger.steps.size))
-  numbered(ledger, drafts_behind(ledger, goals))
+
+  // An end that's still as it was typed rests on that entry, though no link may mention it.
+  own: List<Quantity> = if goals.any(goal => goal.origin is :typed) { [quantity] } else { [] }
+  numbered(ledger, drafts_behind(ledger, goals), own)
 }
 
 pub fn explain_clash(ledger: Ledger) -> Chain {
@@ -63,6 +66,7 @@ pub fn explain_clash(ledger: Ledger) -> Chain {
   numbered(
     ledger,
     drafts_behind(ledger, premises) + [Draft { at, conclusion: none, equation, premises }],
+    [],
   )
 }
 
@@ -122,8 +126,8 @@ fn drafts_behind(ledger: Ledger, goals: [Premise]) -> List<Draft> {
   drafts.reversed()
 }
 
-fn numbered(ledger: Ledger, drafts: [Draft]) -> Chain {
-  var chain = Chain {}
+fn numbered(ledger: Ledger, drafts: [Draft], take entries: List<Quantity>) -> Chain {
+  var chain = Chain { entries }
   for draft in drafts {
     sides = draft.equation.sides
     left = sides.left.map(quantity => term_in(ledger, drafts, draft, quantity))

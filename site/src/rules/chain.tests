@@ -1,6 +1,11 @@
+import random
+import ./drawing { large_sheet, overstepped, scribbled, small_sheet }
 import ./examples { Example }
-import ./helpers { dimension, rank, total }
-import ./solver { solve }
+import ./helpers { dimension, rank, sheet_of, total }
+import ./model { fates_of }
+import ./shape { Shape }
+import ./sheet { Sheet }
+import ./solver { Solution, solve }
 
 test "the Hopf arrow acts because nothing survives in degree 1" {
   chain = explain(solve(Example.hopf.sheet()).ledger, rank(2, 0, 1))
@@ -9,56 +14,137 @@ test "the Hopf arrow acts because nothing survives in degree 1" {
     == [(dimension(3, 0, 1), Range.exactly(0)), (rank(2, 0, 1), Range.exactly(1))]
 }
 
-fn sum_without(terms: [Term], left_out: Quantity?) -> Range {
-  var sum = Range.exactly(0)
-  for term in terms.filter(it => it.quantity != left_out) { sum = sum.plus(term.range) }
-  sum
+test "an entry that's narrowed at one end is the reason for the other" {
+  typed: List<(Quantity, Str)> = [(dimension(2, 0, 1), "3"), (rank(2, 0, 1), "1-5")]
+  solution = solve(sheet_of(Shape { columns: 3, rows: 2 }, typed))
+  expect solution.range(rank(2, 0, 1)) == Range { low: 1, high: 3 }
+  expect explain(solution.ledger, rank(2, 0, 1)).entries == [dimension(2, 0, 1), rank(2, 0, 1)]
+}
+
+// The least and the most that these terms can add up to.
+fn bounds(terms: [Term]) -> (Int, Int?) {
+  is_limited = terms.all(term => term.range.high is not none)
+  most = terms.sum(term => Int(term.range.high else 0))
+  (terms.sum(term => Int(term.range.low)), if is_limited { most } else { none })
 }
 
 // Redoes a link's arithmetic from just what the link shows.
 fn follows(link: Link) -> Bool {
-  target = link.conclusion.map(it => it.0)
-  (left, right) = (sum_without(link.left, target), sum_without(link.right, target))
-  (_, stated) = link.conclusion else return left.is_above(right) or right.is_above(left)
-  found = if link.left.any(term => term.quantity == target) {
-    right.minus(left)
-  } else {
-    left.minus(right)
+  (target, stated) = link.conclusion else {
+    (left, right) = (bounds(link.left), bounds(link.right))
+    return (right.1 is some(most) and left.0 > most) or (left.1 is some(most) and right.0 > most)
   }
 
-  found.within(stated) == found
+  is_on_left = link.left.any(term => term.quantity == target)
+  (own_side, other_side) = if is_on_left {
+    (link.left, link.right)
+  } else {
+    (link.right, link.left)
+  }
+
+  (whole, rest) = (bounds(other_side), bounds(own_side.filter(term => term.quantity != target)))
+  own_side.count(term => term.quantity == target) == 1
+    and (stated.low == 0 or (rest.1 is some(most) and stated.low <= whole.0 - most))
+    and (if stated.high is some(high) {
+      whole.1 is some(most) and high >= most - rest.0
+    } else {
+      true
+    })
 }
 
-fn is_sound(chain: Chain) -> Bool {
-  for at, link in chain.links {
-    if not follows(link) or (link.left + link.right).any(term => term.links.any(n => n > at)) {
-      return false
+// What these links conclude about a quantity, along with its entry if that's cited.
+fn cited_range(sheet: Sheet, quantity: Quantity, is_typed: Bool, links: [Link]) -> Range {
+  var range = if is_typed { sheet.entries[quantity] } else { Range {} }
+  for link in links {
+    if link.conclusion is some((target, stated)) and target == quantity {
+      range = range.within(stated)
     }
   }
 
-  true
+  range
+}
+
+// Reads a chain as a sceptic would. `asked` is none for a contradiction.
+fn expect_sound(sheet: Sheet, chain: Chain, asked: Quantity?) {
+  fates = fates_of(sheet.shape)
+  var typed = Set<Quantity>(), cited = Set<Int>()
+  for at, link in chain.links {
+    // An equation is true if each class adds as much to one side as to the other.
+    (left, right) =
+      (Set.of(link.left.map(it => it.quantity)), Set.of(link.right.map(it => it.quantity)))
+    expect left.size == link.left.size and right.size == link.right.size
+    expect fates.all(
+      fate => fate.adds_to.count(it => left.has(it)) == fate.adds_to.count(it => right.has(it))
+    )
+
+    for term in link.left + link.right {
+      expect term.links.all(number => 1 <= number <= at)
+      earlier = term.links.map(number => chain.links[number - 1])
+      expect earlier.all(it => it.conclusion?.0 == term.quantity)
+      expect term.range == cited_range(sheet, term.quantity, term.is_typed, earlier)
+      if term.is_typed { typed.add(term.quantity) }
+      for number in term.links { cited.add(number) }
+    }
+
+    expect follows(link)
+  }
+
+  // Every step leads somewhere, and the entries that are listed are the ones that were used.
+  for at, link in chain.links { expect cited.has(at + 1) or link.conclusion?.0 == asked }
+  expect chain.entries.filter(it => it != asked or typed.has(it))
+    == typed.map(it => it).sorted_by(it => it.order())
+}
+
+fn expect_explained(solution: Solution, quantity: Quantity) {
+  (sheet, chain) = (solution.sheet, explain(solution.ledger, quantity))
+  expect_sound(sheet, chain, quantity)
+  expect cited_range(sheet, quantity, chain.entries.has(quantity), chain.links)
+    == solution.range(quantity)
+}
+
+fn expect_refuted(solution: Solution) {
+  chain = explain_clash(solution.ledger)
+  expect_sound(solution.sheet, chain, none)
+  expect chain.links.find_where(link => link.conclusion is none) == chain.links.size - 1
+  expect chain.entries == solution.culprits()
+}
+
+// Checks the contradiction if there's one, and otherwise up to `most` of the quantities.
+fn expect_chains_hold(sheet: Sheet, most: Int) {
+  solution = solve(sheet)
+  if solution.is_contradiction() { return expect_refuted(solution) }
+  var rng = random.new(sheet.entries.size)
+  quantities = sheet.shape.quantities()
+  for quantity in rng.sample(quantities, min(most, quantities.size)) {
+    expect_explained(solution, quantity)
+  }
 }
 
 test "every chain adds up, and the entries that it cites are enough" {
   sheet = each(Example.all).sheet()
+  expect_chains_hold(sheet, 1000)
   solution = solve(sheet)
-  if solution.is_contradiction() {
-    chain = explain_clash(solution.ledger)
-    expect is_sound(chain) and chain.entries == solution.culprits()
-    return
+  if solution.is_contradiction() { return }
+  for quantity in sheet.shape.quantities() {
+    cited = explain(solution.ledger, quantity).entries
+    expect solve(sheet.keeping(cited)).range(quantity) == solution.range(quantity)
   }
+}
 
-  for quantity in sheet.shape.quantities().filter(it => not sheet.entries.has(it)) {
-    chain = explain(solution.ledger, quantity)
-    expect is_sound(chain)
-    var reached = Range {}
-    for link in chain.links {
-      if link.conclusion is some((target, range)) and target == quantity {
-        reached = reached.within(range)
-      }
-    }
+test "every chain holds on small sheets, for typed fields too" {
+  set_time_limit(120s)
+  seed = each(0..400)
+  sheet = small_sheet(seed)
+  expect_chains_hold(sheet, 1000)
+  expect_chains_hold(scribbled(seed, sheet), 1000)
+  expect_chains_hold(overstepped(seed, sheet) else return, 0)
+}
 
-    expect reached == solution.range(quantity)
-    expect solve(sheet.keeping(chain.entries)).range(quantity) == reached
-  }
+test "chains hold on large sheets, with and without contradictions" {
+  set_time_limit(120s)
+  seed = each(0..40)
+  sheet = large_sheet(seed)
+  expect_chains_hold(sheet, 60)
+  expect_chains_hold(scribbled(seed, sheet), 60)
+  expect_chains_hold(overstepped(seed, sheet) else return, 0)
 }
