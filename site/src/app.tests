@@ -406,3 +406,19 @@ test "typing replaces what a field holds, whatever Enter did with it" {
     expect (text, tab.value(name)) == (text, "3")
   }
 }
+
+test "a step that counts several cells together shows its whole sum" {
+  tab = open_example(:iwasawa)
+  tab.click("E∞")
+  tab.click("E∞(2,0)")
+
+  // Diagonal 1 loses only one class, so with (3,0) it can take at most 2 of the 3 in (2,0).
+  expect tab.texts(css(".why h2 .sr-only")) == ["E∞(2,0) is 1 to 3"]
+  expect tab.texts(css(".conclusion .sr-only")) == ["E∞(2,0) ≤ 3", "E∞(2,0) ≥ 1"]
+  expect tab.texts(css(".steps li:last-child .reason")) == [
+    "Count cells (0,1), (1,0), (2,0), (3,0) and diagonal 1 together, even degrees against odd. Whatever passes between them cancels.",
+  ]
+  expect tab.texts(css(".steps li:last-child .equation > *")).join(" ")
+    == "E 1 0,1 = 2, typed + E 1 1,0 = 3, typed + E 1 3,0 = 1, typed + E ∞ 2,0 = "
+      + "E 1 2,0 = 3, typed + E 2 3,0 + rk d 1 0,0 + rk d 1 0,1 + H1 = 4, typed"
+}

@@ -34,21 +34,21 @@ pub fn reason(shape: Shape, laws: [Law]) -> Text {
   if laws is [:diagonal(n)] { return "What survives on diagonal {n} adds up to its total." }
   if laws.size == all_laws(shape).size { return "The alternating sum is the same on every page." }
 
-  var places = List<Text>(), diagonals = List<Text>()
+  var cells = List<Cell>(), diagonals = List<Text>()
   for law in laws {
     match law {
-      :turn(cell) => if not places.has(place(cell)) { places.push(place(cell)) }
+      :turn(cell) => if not cells.has(cell.on_page(0)) { cells.push(cell.on_page(0)) }
       :diagonal(n) => diagonals.push("{n}")
     }
   }
 
+  places = cells.sorted_by(cell => (cell.p, cell.q)).map(cell => place(cell))
   if diagonals.is_empty() and places.size == 1 {
     return "Cell {places[0]} keeps whatever its arrows don't take."
   }
 
-  parts = [listed("cell", places.sorted()), listed("diagonal", diagonals)].filter(
-    part => not part.is_empty()
-  )
+  parts =
+    [listed("cell", places), listed("diagonal", diagonals)].filter(part => not part.is_empty())
   "Count {parts.join(" and ")} together, even degrees against odd. Whatever passes between them cancels."
 }
 
