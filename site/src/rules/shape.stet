@@ -1,6 +1,8 @@
 // The geometry of a stack of grids: which cells, arrows and diagonals it has.
 import json { Json }
-import ./sequence { final_page, is_arrow, is_cell, is_quantity, top_degree }
+import ./sequence {
+  Values, diagonal_sum, final_page, is_arrow, is_cell, is_quantity, top_degree, value,
+}
 
 pub const max_side = 12
 
@@ -100,7 +102,22 @@ pub fn Shape.cells(self, page: Int) -> List<Cell> {
 }
 
 pub fn Shape.diagonal(self, page: Int, n: Int) -> List<Cell> {
-  List.filled_by(@columns, p => Cell { page, p, q: n - p }).filter(cell => @has_cell(cell))
+  require 0 <= page <= @last_page() and 0 <= n < @diagonal_count()
+  claim every values: Values {
+    result.sum(it => value(values, :dimension(it))) == diagonal_sum(self, values, page, n, @columns)
+  }
+
+  var cells = List<Cell>()
+  for p in 0..@columns {
+    invariant every values: Values {
+      cells.sum(it => value(values, :dimension(it))) == diagonal_sum(self, values, page, n, p)
+    }
+
+    cell = Cell { page, p, q: n - p }
+    if @has_cell(cell) { cells.push(cell) }
+  }
+
+  cells
 }
 
 pub fn Shape.quantities(self) -> List<Quantity> {
