@@ -3,7 +3,9 @@ import ./equation { Equation }
 import ./law { Law }
 import ./ledger { Ledger, range_of_sum }
 import ./range { Range }
+import ./sequence { Values, is_sequence, value }
 import ./shape { Quantity }
+import ./sheet { Sheet }
 
 // What a link takes as known about one term. It comes from an entry, or from the earlier links
 // with these numbers, which count from 1.
@@ -25,6 +27,28 @@ pub data Link {
 // `entries` are the typed values that the answer rests on.
 pub data Chain { entries: List<Quantity> = [], links: List<Link> = [] }
 
+spec fn Term.is_true(self, sheet: Sheet) -> Bool {
+  sheet.forces(@quantity, @range) and (not @is_typed or sheet.entries.has(@quantity))
+}
+
+// A link's equation holds in every sequence, and its ranges in each that agrees with the entries.
+spec fn Link.is_true(self, sheet: Sheet) -> Bool {
+  (every values: Values {
+    if is_sequence(sheet.shape, values) {
+      @left.sum(term => value(values, term.quantity))
+        == @right.sum(term => value(values, term.quantity))
+    }
+  })
+    and (every term in @left { term.is_true(sheet) })
+    and (every term in @right { term.is_true(sheet) })
+    and (if @conclusion is some((quantity, range)) { sheet.forces(quantity, range) })
+}
+
+spec fn Chain.is_true(self, sheet: Sheet) -> Bool {
+  (every link in @links { link.is_true(sheet) })
+    and (every entry in @entries { sheet.entries.has(entry) })
+}
+
 type End = low | high
 
 fn End.other(self) -> End {
@@ -40,6 +64,13 @@ fn End.of(self, range: Range) -> Range {
 type Origin = typed | step(Int)
 type Premise { quantity: Quantity, end: End, origin: Origin }
 
+spec fn Premise.is_founded(self, ledger: Ledger) -> Bool {
+  match @origin {
+    :typed => ledger.sheet.entries.has(@quantity)
+    :step(at) => 0 <= at < ledger.steps.size and ledger.steps[at].target == @quantity
+  }
+}
+
 // A link whose premises are known, but haven't been numbered yet.
 type Draft {
   at: Int,
@@ -48,7 +79,19 @@ type Draft {
   premises: List<Premise>,
 }
 
+spec fn Draft.is_true(self, ledger: Ledger) -> Bool {
+  @equation.shape == ledger.sheet.shape
+    and (every premise in @premises { premise.is_founded(ledger) })
+    and (if @conclusion is some((quantity, range)) {
+      0 <= @at < ledger.steps.size
+        and ledger.steps[@at].target == quantity
+        and ledger.sheet.forces(quantity, range)
+    })
+}
+
 pub fn explain(ledger: Ledger, quantity: Quantity) -> Chain {
+  claim result.is_true(ledger.sheet)
+
   goals = End.all.filter_map(end => premise_for(ledger, quantity, end, ledger.steps.size))
 
   // An end that's still as it was typed rests on that entry, though no link may mention it.
@@ -57,6 +100,8 @@ pub fn explain(ledger: Ledger, quantity: Quantity) -> Chain {
 }
 
 pub fn explain_clash(ledger: Ledger) -> Chain {
+  claim result.is_true(ledger.sheet)
+
   equation = ledger.clash else return Chain {}
   sides = equation.sides
   is_left_larger =
@@ -72,6 +117,8 @@ pub fn explain_clash(ledger: Ledger) -> Chain {
 
 // Finds where one end of a range came from, as it stood before a step. An open end needs no reason.
 fn premise_for(ledger: Ledger, quantity: Quantity, end: End, before: Int) -> Premise? {
+  claim if result is some(premise) { premise.quantity == quantity and premise.is_founded(ledger) }
+
   for at, step in reverse ledger.steps[..before] {
     if step.target != quantity { continue }
     bound = end.of(step.after())
@@ -94,12 +141,16 @@ fn premises_of(
   left_end: End,
   before: Int,
 ) -> List<Premise> {
+  claim every premise in result { premise.is_founded(ledger) }
+
   equation.sides.left.filter_map(term => premise_for(ledger, term, left_end, before))
     + equation.sides.right.filter_map(term => premise_for(ledger, term, left_end.other(), before))
 }
 
 // Works back through the ledger, keeping each step that a later one that's kept has asked for.
 fn drafts_behind(ledger: Ledger, goals: [Premise]) -> List<Draft> {
+  claim every draft in result { draft.is_true(ledger) }
+
   var wanted = Set.of(goals.map(goal => (goal.origin, goal.end))), drafts = List<Draft>()
   for at, step in reverse ledger.steps {
     asked = End.all.filter(end => wanted.has((Origin.step(at), end)))
@@ -127,32 +178,47 @@ fn drafts_behind(ledger: Ledger, goals: [Premise]) -> List<Draft> {
 }
 
 fn numbered(ledger: Ledger, drafts: [Draft], take entries: List<Quantity>) -> Chain {
+  proved require every draft in drafts { draft.is_true(ledger) }
+  proved require every entry in entries { ledger.sheet.entries.has(entry) }
+  claim result.is_true(ledger.sheet)
+
   var chain = Chain { entries }
   for draft in drafts {
-    sides = draft.equation.sides
-    left = sides.left.map(quantity => term_in(ledger, drafts, draft, quantity))
-    right = sides.right.map(quantity => term_in(ledger, drafts, draft, quantity))
-    for term in left + right {
+    invariant chain.is_true(ledger.sheet)
+
+    link = link_from(ledger, drafts, draft)
+    for term in link.left + link.right {
+      invariant chain.is_true(ledger.sheet)
+
       if term.is_typed and not chain.entries.has(term.quantity) {
         chain.entries.push(term.quantity)
       }
     }
 
-    // A whole reads best before its parts.
-    (short, long) = if left.size <= right.size { (left, right) } else { (right, left) }
-    chain.links.push(Link {
-      conclusion: draft.conclusion,
-      laws: draft.equation.laws,
-      left: short,
-      right: long,
-    })
+    chain.links.push(link)
   }
 
   chain.entries.sort_by(quantity => quantity.order())
   chain
 }
 
+fn link_from(ledger: Ledger, drafts: [Draft], draft: Draft) -> Link {
+  proved require draft.is_true(ledger) and (every it in drafts { it.is_true(ledger) })
+  claim result.is_true(ledger.sheet)
+
+  sides = draft.equation.sides
+  left = sides.left.map(quantity => term_in(ledger, drafts, draft, quantity))
+  right = sides.right.map(quantity => term_in(ledger, drafts, draft, quantity))
+
+  // A whole reads best before its parts.
+  (short, long) = if left.size <= right.size { (left, right) } else { (right, left) }
+  Link { conclusion: draft.conclusion, laws: draft.equation.laws, left: short, right: long }
+}
+
 fn term_in(ledger: Ledger, drafts: [Draft], draft: Draft, quantity: Quantity) -> Term {
+  proved require draft.is_true(ledger) and (every it in drafts { it.is_true(ledger) })
+  claim result.quantity == quantity and result.is_true(ledger.sheet)
+
   var term = Term { quantity }
   for premise in draft.premises.filter(it => it.quantity == quantity) {
     match premise.origin {

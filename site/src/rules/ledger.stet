@@ -22,6 +22,11 @@ pub type Ledger {
   claim every values: Values {
     if @sheet.allows(values) { are_within(@ranges, values) and @clash is none }
   }
+  // Each step is by an equation of this grid, and what it found is true.
+  claim every step in @steps {
+    step.equation.shape == @sheet.shape and @sheet.forces(step.target, step.found)
+  }
+  claim if @clash is some(equation) { equation.shape == @sheet.shape }
   // No range goes outside what was typed.
   claim every quantity, typed in @sheet.entries {
     every number: Int {
@@ -56,6 +61,7 @@ pub fn Ledger.apply(edit self, equation: Frozen<Equation>) {
 
 // Narrows terms that are known to add up to something in `whole`.
 fn Ledger.share_out(edit self, whole: Range, terms: [Quantity], equation: Frozen<Equation>) {
+  proved require equation.shape == @sheet.shape
   proved require every values: Values {
     if @sheet.allows(values) { whole.has(sum_of(values, terms)) }
   }

@@ -18,6 +18,13 @@ pub spec fn Sheet.allows(self, values: Values) -> Bool {
   is_sequence(@shape, values) and are_within(@entries, values)
 }
 
+// Whether the quantity is in this range in every sequence that agrees with the entries.
+pub spec fn Sheet.forces(self, quantity: Quantity, range: Range) -> Bool {
+  every values: Values {
+    if @allows(values) { range.has(value(values, quantity)) }
+  }
+}
+
 pub fn range_in(ranges: Ranges, quantity: Quantity) -> Range {
   claim if ranges.get(quantity) is some(range) {
     result == range
