@@ -24,6 +24,8 @@ pub type Solution { pub readonly sheet: Sheet, pub readonly ledger: Ledger }
   }
 
 pub fn Solution.is_contradiction(self) -> Bool {
+  claim result == not (any values: Values { @sheet.allows(values) })
+
   // No spectral sequence agrees with the entries that are blamed.
   claim if result {
     every values: Values { not @ledger.sheet.allows(values) }
@@ -32,7 +34,15 @@ pub fn Solution.is_contradiction(self) -> Bool {
   @ledger.clash is not none
 }
 
+// The entries that the page names.
 pub fn Solution.culprits(self) -> List<Quantity> {
+  claim every culprit in result { @sheet.entries.has(culprit) }
+  claim if @is_contradiction() {
+    every values: Values { not @sheet.keeping(result).allows(values) }
+  } else {
+    result.is_empty()
+  }
+
   if @is_contradiction() { @ledger.sheet.entries.keys().sorted_by(it => it.order()) } else { [] }
 }
 
@@ -41,6 +51,8 @@ pub fn Solution.range(self, quantity: Quantity) -> Range {
   claim every values: Values {
     if @sheet.allows(values) { result.has(value(values, quantity)) }
   }
+
+  claim if @is_contradiction() { result == range_in(@sheet.entries, quantity) }
 
   // An entry is only ever narrowed.
   claim every number: Int {

@@ -2,7 +2,7 @@
 import ./editing { with_zeros }
 import ./network { Network }
 import ./sequence { Values, degenerates, is_arrow, value }
-import ./shape { Quantity }
+import ./shape { Cell, Quantity }
 import ./sheet { Sheet }
 import ./solver { Solution, find_clash }
 
@@ -27,6 +27,18 @@ pub fn judge(solution: Solution) -> Verdict {
       if sheet.allows(values) {
         every rank in listed { value(values, rank) > 0 }
       }
+    }
+  }
+
+  // Only arrows are listed, and each whose range leaves out 0 is.
+  claim if result is :these_must_act(listed) {
+    not listed.is_empty()
+      and (every rank in listed { rank is :rank(cell) and is_arrow(sheet.shape, cell) })
+  }
+
+  claim every cell: Cell {
+    if is_arrow(sheet.shape, cell) and solution.range(:rank(cell)).low > 0 {
+      result is :contradiction or (result is :these_must_act(listed) and listed.has(:rank(cell)))
     }
   }
 

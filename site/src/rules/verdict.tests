@@ -1,3 +1,4 @@
+import ./drawing { large_sheet }
 import ./helpers { dimension, drawn_sheet, total }
 import ./range { Range, max_count }
 import ./shape { Shape }
@@ -30,25 +31,47 @@ fn holds_without_arrows(sheet: Sheet) -> Bool {
   sheet.entries.all((quantity, typed) => quantity is not :rank(_) or typed.low == 0)
 }
 
+fn checked_verdict(sheet: Sheet) -> Verdict {
+  verdict = judge(solve(sheet))
+  expect verdict is not :contradiction
+  expect (verdict is :none_has_to_act) == holds_without_arrows(sheet)
+  if verdict is :these_must_act(listed) { expect Set.of(listed).size == listed.size }
+  if verdict is :some_must_act(named) {
+    expect not holds_without_arrows(sheet.keeping(named))
+    for spared in named {
+      expect holds_without_arrows(sheet.keeping(named.filter(it => it != spared)))
+    }
+  }
+
+  verdict
+}
+
 test "the verdict is the plain model's, and names no entry needlessly" {
   set_time_limit(120s)
   var times_named = 0
   for seed in 0..3000 {
-    sheet = drawn_sheet(seed, 3)
-    verdict = judge(solve(sheet))
-    expect verdict is not :contradiction
-    expect (verdict is :none_has_to_act) == holds_without_arrows(sheet)
-    if verdict is :some_must_act(named) {
-      times_named += 1
-      expect not holds_without_arrows(sheet.keeping(named))
-      for spared in named {
-        expect holds_without_arrows(sheet.keeping(named.filter(it => it != spared)))
-      }
-    }
+    if checked_verdict(drawn_sheet(seed, 3)) is :some_must_act(_) { times_named += 1 }
   }
 
   // Few sheets get this verdict, so make sure that enough of them were drawn.
   expect times_named >= 50
+}
+
+test "the verdict is the plain model's on larger sheets too" {
+  set_time_limit(120s)
+  var times_named = 0
+  for seed in 0..40 {
+    sheet = large_sheet(seed)
+
+    // A full sheet nearly always forces some particular arrow, and one diagonal seldom does.
+    n = sheet.shape.diagonal_count() / 2
+    one_diagonal = sheet.shape.diagonal(sheet.shape.first_page, n).map(it => Quantity.dimension(it))
+    for tried in [sheet, sheet.keeping(one_diagonal + [total(n)])] {
+      if checked_verdict(tried) is :some_must_act(_) { times_named += 1 }
+    }
+  }
+
+  expect times_named >= 10
 }
 
 test "on the largest sheet, a total that's one short is named with its whole diagonal" {
