@@ -3,7 +3,7 @@ import storage
 import extra/undo
 import widgets/toasts
 import ./rules/examples { Example }
-import ./rules/saving { read_sheet }
+import ./rules/saving { could_be_typed, read_sheet }
 import ./rules/shape { Cell, Quantity }
 import ./rules/sheet { Sheet }
 import ./rules/solver { solve }
@@ -41,6 +41,9 @@ pub fn select(quantity: Quantity) {
 
 // Every change to the sheet comes through here, so that it can be undone.
 pub fn change_to(next: Sheet) {
+  // Any other sheet would be refused after a reload, and so be lost.
+  require could_be_typed(next)
+
   if next == @sheet { return }
   @history.record(@sheet)
   @saved.set(next)

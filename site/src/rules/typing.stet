@@ -3,9 +3,14 @@ import ./range { Count, Range }
 
 pub const max_entry = 9999
 
+// An entry allows some number, and names none that's too large.
+pub spec fn is_typable(range: Range) -> Bool {
+  range.has(range.low) and range.low <= max_entry and (range.high else 0) <= max_entry
+}
+
 // Reads "3", "1-3", "1..3", ">=2", "2+", "<=4", ">0", "<5" or "?", and whatever a Range prints.
 pub fn read_range(typed: Str) -> Range? {
-  claim if result is some(range) { range.has(range.low) }
+  claim if result is some(range) { is_typable(range) }
 
   text = typed.trim().replace("≥", ">=").replace("≤", "<=").replace("–", "-").replace("..", "-")
   if text == "?" { return Range {} }
