@@ -188,8 +188,6 @@ fn numbered(ledger: Ledger, drafts: [Draft], take entries: List<Quantity>) -> Ch
 
     link = link_from(ledger, drafts, draft)
     for term in link.left + link.right {
-      invariant chain.is_true(ledger.sheet)
-
       if term.is_typed and not chain.entries.has(term.quantity) {
         chain.entries.push(term.quantity)
       }

@@ -15,8 +15,6 @@ pub fn Equation.new(shape: Shape, take laws: List<Law>) -> Equation {
 
   var sum = Sides {}
   for law in laws {
-    invariant sum.always_balance(shape)
-
     sides = law.sides(shape)
     sum.left.extend(sides.left)
     sum.right.extend(sides.right)

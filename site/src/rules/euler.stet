@@ -48,6 +48,7 @@ proof fn losses_cancel(shape: Shape, values: Values, page: Int, count: Int) {
       + (if count % 2 == 0 { unmatched } else { -unmatched })
 
   if count == 0 {
+    // Nothing is unmatched at the start, since there's no diagonal before the first.
     nothing_leaves(shape, values, page, -1, shape.columns)
   } else {
     losses_cancel(shape, values, page, count - 1)
@@ -65,10 +66,7 @@ proof fn diagonal_turns(shape: Shape, values: Values, page: Int, n: Int, columns
       - leaving(shape, values, page, n, columns)
       - leaving(shape, values, page, n - 1, columns - page)
 
-  if columns > 0 {
-    diagonal_turns(shape, values, page, n, columns - 1)
-    prove turns_rightly(shape, values, Cell { page, p: columns - 1, q: n - columns + 1 })
-  }
+  if columns > 0 { diagonal_turns(shape, values, page, n, columns - 1) }
 }
 
 // No arrow leaves the last `page` columns.

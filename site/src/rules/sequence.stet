@@ -103,6 +103,4 @@ pub spec fn degenerates(shape: Shape, values: Values) -> Bool {
 pub proof fn no_cell_is_overdrawn(shape: Shape, values: Values, cell: Cell) {
   require is_sequence(shape, values)
   claim rank_in(shape, values, cell) + rank_out(shape, values, cell) <= held(shape, values, cell)
-
-  prove turns_rightly(shape, values, cell)
 }

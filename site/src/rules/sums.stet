@@ -49,15 +49,7 @@ fn settled_sum(solution: Solution, cells: [Cell]) -> Int? {
   }
 
   var sum = 0
-  for at, cell in cells {
-    invariant every values: Values {
-      if solution.sheet.allows(values) {
-        sum == cells[..at].sum(it => value(values, :dimension(it)))
-      }
-    }
-
-    sum += try solution.range(:dimension(cell)).only()
-  }
+  for cell in cells { sum += try solution.range(:dimension(cell)).only() }
 
   sum
 }
@@ -77,8 +69,6 @@ pub fn alternating_sum(diagonals: [Int?]) -> Int? {
 
   var sum = 0
   for n, diagonal in diagonals {
-    invariant sum == signed_sum(diagonals, n)
-
     sum += (try diagonal) * (if n % 2 == 0 { 1 } else { -1 })
   }
 
@@ -104,9 +94,12 @@ pub proof fn completed_pages_agree(
     }
   } by {
     if solution.sheet.allows(values) {
+      // This page shows the sequence's alternating sum, which is that of its first page.
       sums_are_the_sequence(solution.sheet, values, page, sums, sums.size)
-      sums_are_the_sequence(solution.sheet, values, other_page, others, others.size)
       euler.alternating_sum_is_kept(solution.sheet.shape, values, page)
+
+      // So does the other.
+      sums_are_the_sequence(solution.sheet, values, other_page, others, others.size)
       euler.alternating_sum_is_kept(solution.sheet.shape, values, other_page)
     }
   }

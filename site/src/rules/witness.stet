@@ -80,8 +80,6 @@ fn survivors(shape: Shape, values: Values, n: Int) -> Int {
 
   var sum = 0
   for p in 0..shape.columns {
-    invariant sum == diagonal_sum(shape, values, shape.last_page(), n, p)
-
     cell = Cell { page: shape.last_page(), p, q: n - p }
     if shape.has_cell(cell) { sum += read_value(values, :dimension(cell)) }
   }
