@@ -486,3 +486,11 @@ test "a drawn contradiction shows each blamed entry as it was typed, and its cha
     == culprits.map(it => said(shape, it, sheet.entries[it]))
   expect_drawn(tab, shape, explain_clash(solution.ledger))
 }
+
+test "an arrow key keeps what was typed at the edge of the grid" {
+  tab = open_example(:hopf)
+  tab.type("E2(2,1)", "7")
+  tab.press("right")
+  expect tab.is_visible("These 2 entries contradict each other")
+  expect tab.is_focused("E2(2,1)")
+}
