@@ -5,6 +5,7 @@ import ./rules/drawing { large_sheet, overstepped, small_sheet }
 import ./rules/examples { Example }
 import ./rules/helpers { drawn_sheet }
 import ./rules/range { Range }
+import ./rules/saving { read_sheet }
 import ./rules/shape { Quantity, Shape }
 import ./rules/sheet { Sheet }
 import ./rules/solver { solve }
@@ -493,4 +494,26 @@ test "an arrow key keeps what was typed at the edge of the grid" {
   tab.press("right")
   expect tab.is_visible("These 2 entries contradict each other")
   expect tab.is_focused("E2(2,1)")
+}
+
+fn saved_sheet(tab: BrowserTab) -> Sheet {
+  read_sheet(tab.stored(:local, "sheet") else panic("nothing's saved"))
+    else panic("it's unreadable")
+}
+
+test "each key that ends an entry keeps it, in every field, as one step to undo" {
+  set_time_limit(120s)
+  sheet = Sheet { shape: Shape { columns: 3, rows: 2, first_page: each(0..=2) } }
+  tab = open_sheet(sheet)
+  key = each("enter", "tab", "up", "down", "left", "right")
+  for page in [sheet.shape.first_page, sheet.shape.last_page()] {
+    for (quantity, name) in fields_on(tab, sheet.shape, page) {
+      tab.type(name, "7")
+      if key == "left" { tab.press("home") }
+      tab.press(key)
+      expect saved_sheet(tab).entries == Map.of([quantity], it => (it, Range.exactly(7)))
+      tab.click("Undo")
+      expect tab.value(name) == "" and tab.is_disabled("Undo")
+    }
+  }
 }
