@@ -45,7 +45,12 @@ fn move_focus(quantity: Quantity, key: KeyEvent, text: Str) {
     desk.shape.has(next)
   }
 
-  if is_drawn { Window.focus(id_of(next)) }
+  // Leaving a field keeps what's typed in it. With nowhere to go, that has to be asked for.
+  if is_drawn and next != quantity {
+    Window.focus(id_of(next))
+  } else {
+    Window.report_change(id_of(quantity))
+  }
 }
 
 // As in a spreadsheet, typing replaces what a field held.
