@@ -517,3 +517,10 @@ test "each key that ends an entry keeps it, in every field, as one step to undo"
     }
   }
 }
+
+test "a number that's typed just before a reload is kept" {
+  tab = open_example(:hopf)
+  tab.type("H1", "0-2")
+  tab.reload()
+  expect tab.value("H1") == "0–2"
+}
