@@ -524,3 +524,18 @@ test "a number that's typed just before a reload is kept" {
   tab.reload()
   expect tab.value("H1") == "0–2"
 }
+
+test "whatever field is being typed in is kept, however the page is left" {
+  set_time_limit(120s)
+  tab = open_example(:hopf)
+  name = each("Title", "E2(0,1)", "d2(0,1)", "H1")
+  tab.type(name, "12")
+  match each("reload", "close", "hide") {
+    "reload" => tab.reload()
+    "close" => tab.close()
+    // A phone may end a hidden tab with no further warning.
+    else => tab.hide()
+  }
+
+  expect open_tab("/").value(name) == "12"
+}
