@@ -1,3 +1,4 @@
+import browser
 import widgets/tabs
 import widgets/toasts
 import ./views/board { Board }
@@ -6,8 +7,20 @@ import ./views/stack { Stack }
 import ./views/toolbar { SheetBar, Toolbar }
 import ./views/totals { Totals }
 
+// A field is kept when it's left, but closing or hiding the page doesn't count as leaving it.
+fn keep_typing_on_exit() {
+  window.on_pagehide(_ => keep_typing())
+  document.on_visibilitychange(_ => if document.hidden { keep_typing() })
+}
+
+fn keep_typing() {
+  if document.active_element?.as<HTMLInputElement>() is some(field) {
+    Window.report_change(field.id)
+  }
+}
+
 view Page() {
-  <div class="app">
+  <div class="app" on.mount={keep_typing_on_exit()}>
     <header class="masthead">
       <h1>"Spectral Sequence " <em>"Scratch Grid"</em></h1>
       <Toolbar/>

@@ -539,3 +539,14 @@ test "whatever field is being typed in is kept, however the page is left" {
 
   expect open_tab("/").value(name) == "12"
 }
+
+test "closing a tab that only has a field picked leaves another tab's entry there alone" {
+  idle = open_example(:hopf)
+  name = each("Title", "H1")
+  idle.focus(name)
+  idle.hide()
+  busy = open_tab("/")
+  enter(busy, name, "12")
+  idle.close()
+  expect busy.value(name) == "12"
+}

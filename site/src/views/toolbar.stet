@@ -56,6 +56,7 @@ pub view SheetBar() {
 
   <div class="sheet-bar">
     <input
+      id="title"
       class="title"
       aria-label="Title"
       placeholder="Untitled sheet"
