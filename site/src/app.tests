@@ -550,3 +550,13 @@ test "closing a tab that only has a field picked leaves another tab's entry ther
   idle.close()
   expect busy.value(name) == "12"
 }
+
+test "looking at an example in a second tab doesn't lose her sheet" {
+  tab = start_sheet("1 0 3", "1 2", 2)
+  enter(tab, "Title", "Thesis")
+  other = open_tab("/")
+  other.click("Examples")
+  other.click(Example.hopf.title)
+  other.close()
+  expect tab.stored_keys(:local).any(key => (tab.stored(:local, key) else "").contains("Thesis"))
+}
