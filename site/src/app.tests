@@ -560,3 +560,34 @@ test "looking at an example in a second tab doesn't lose her sheet" {
   other.close()
   expect tab.stored_keys(:local).any(key => (tab.stored(:local, key) else "").contains("Thesis"))
 }
+
+test "a sheet of her own can be had back, whatever replaced it and whatever became of Undo" {
+  set_time_limit(120s)
+  sheet = Sheet { ..drawn_sheet(1, 3), title: "Thesis" }
+  tab = open_sheet(sheet)
+  if each("example", "new sheet") == "example" {
+    tab.click("Examples")
+    tab.click(Example.hopf.title)
+  } else {
+    tab.click("New sheet")
+    tab.click("Start blank")
+  }
+
+  match each("reload", "another tab", "more sheets") {
+    "reload" => tab.reload()
+    "another tab" => enter(open_tab("/"), "H0", "5")
+    else => {
+      for title in ["Homework", "Exam"] {
+        enter(tab, "Title", title)
+        tab.click("Examples")
+        tab.click(Example.circle_bundle.title)
+      }
+
+      tab.reload()
+    }
+  }
+
+  tab.click("Replaced sheets")
+  tab.click("Thesis")
+  expect saved_sheet(tab) == sheet
+}
