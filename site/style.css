@@ -129,8 +129,9 @@ main { display: grid; grid-template-columns: minmax(0, 1fr) 24rem; gap: 1.25rem;
 
 /* Controls */
 .toolbar, .sheet-bar, .stepper { display: flex; flex-wrap: wrap; gap: .25rem; align-items: center }
+.toolbar { outline: 0 }
 .sheet-bar { gap: .4rem .75rem; margin-bottom: .6rem }
 .sheet-bar .title { flex: 1 1 16rem; width: auto; padding-inline: .3rem; border-color: transparent; box-shadow: none; background: none; font: 1.35rem var(--serif) }
 .sheet-bar .title:hover { border-color: var(--rule) }
 .stepper { color: var(--pencil); font-size: .85rem }
-.example { display: grid; padding-block: .2rem; text-align: left }
+.listed-sheet { display: grid; padding-block: .2rem; text-align: left; white-space: normal }

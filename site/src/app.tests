@@ -558,7 +558,9 @@ test "looking at an example in a second tab doesn't lose her sheet" {
   other.click("Examples")
   other.click(Example.hopf.title)
   other.close()
-  expect tab.stored_keys(:local).any(key => (tab.stored(:local, key) else "").contains("Thesis"))
+  tab.click("Replaced sheets")
+  tab.click("Thesis")
+  expect tab.value("Title") == "Thesis" and tab.value("E2(2,1)") == "6"
 }
 
 test "a sheet of her own can be had back, whatever replaced it and whatever became of Undo" {
@@ -590,4 +592,27 @@ test "a sheet of her own can be had back, whatever replaced it and whatever beca
   tab.click("Replaced sheets")
   tab.click("Thesis")
   expect saved_sheet(tab) == sheet
+}
+
+test "replaced sheets are listed once each, newest first, until she agrees to forget them" {
+  tab = open_example(:hopf)
+  expect not tab.is_visible("Replaced sheets")
+  enter(tab, "Title", "Thesis")
+  tab.click("New sheet")
+  tab.click("Start blank")
+  enter(tab, "H0", "1")
+  for title in ["Thesis", "Untitled sheet"] {
+    tab.click("Replaced sheets")
+    tab.click(title)
+  }
+
+  tab.click("Replaced sheets")
+  expect tab.texts(css("[role=menuitem] small")) == ["5 by 4, 1 entry", "3 by 2, 10 entries"]
+  tab.click("Forget them…")
+  tab.click("Cancel")
+  tab.click("Replaced sheets")
+  tab.click("Forget them…")
+  tab.click("Forget")
+  tab.reload()
+  expect not tab.is_visible("Replaced sheets") and tab.value("H0") == "1"
 }

@@ -3,6 +3,7 @@ import storage
 import extra/undo
 import widgets/toasts
 import ./rules/examples { Example }
+import ./rules/replaced { is_worth_keeping, set_aside }
 import ./rules/saving { could_be_typed, read_sheet }
 import ./rules/shape { Cell, Quantity }
 import ./rules/sheet { Sheet }
@@ -18,6 +19,9 @@ live saved = storage.slot(
   on.outside_change: @history.clear(),
 )
 
+live saved_replaced = storage.slot("replaced sheets", List<Sheet>())
+
+pub live replaced = @saved_replaced.value.filter(it => could_be_typed(it))
 pub live sheet = @saved.value
 pub live shape = @sheet.shape
 pub live solution = solve(@sheet)
@@ -50,11 +54,18 @@ pub fn change_to(next: Sheet) {
 }
 
 pub fn open(next: Sheet) {
-  if next != @sheet { toasts.show("Undo brings back the sheet that you had.") }
+  if next != @sheet {
+    before = copy @sheet
+    if is_worth_keeping(before) { @saved_replaced.change(it => set_aside(edit it, before)) }
+    toasts.show("Undo brings back the sheet that you had.")
+  }
+
   change_to(next)
   @chosen = none
   @chosen_page = 0
 }
+
+pub fn forget_replaced() { @saved_replaced.set([]) }
 
 pub fn step_back() {
   var next = copy @sheet

@@ -8,11 +8,12 @@ import ../rules/examples { Example }
 import ../rules/shape { Shape, Side, max_side }
 import ../rules/sheet { Sheet }
 import ./new_sheet { NewSheet }
+import ./replaced_sheets { ReplacedSheets }
 
 pub view Toolbar() {
   var is_starting = false
 
-  <div class="toolbar">
+  <div class="toolbar" tabindex="-1">
     <button
       class="ghost icon"
       aria-label="Undo"
@@ -29,11 +30,12 @@ pub view Toolbar() {
     >
       <Icon name={icons.redo_2}/>
     </button>
+    <ReplacedSheets/>
     <menus.Menu class="ghost">
       view label() { "Examples" }
       for example in Example.all {
         <menus.MenuItem aria-label={example.title} on.click={desk.open(example.sheet())}>
-          <span class="example">{example.title}<small class="muted">{example.lesson}</small></span>
+          <span class="listed-sheet">{example.title}<small class="muted">{example.lesson}</small></span>
         </menus.MenuItem>
       }
     </menus.Menu>
