@@ -616,3 +616,11 @@ test "replaced sheets are listed once each, newest first, until she agrees to fo
   tab.reload()
   expect not tab.is_visible("Replaced sheets") and tab.value("H0") == "1"
 }
+
+test "blanks aren't filled during a contradiction, which hides those that can't be 0" {
+  tab = open_example(:unknown_fibre)
+  expect shown(tab, "E2(0,3)") == "1"
+  enter(tab, "H0", "2")
+  expect tab.is_visible("These 2 entries contradict each other")
+  expect tab.is_disabled("Fill blanks with 0")
+}
