@@ -1,6 +1,6 @@
 // Changes to a whole sheet.
 import ./range { Range }
-import ./sequence { final_page, is_quantity }
+import ./sequence { Values, final_page, is_cell, is_quantity, value }
 import ./shape { Cell, Quantity, Shape }
 import ./sheet { Sheet }
 import ./solver { Solution }
@@ -76,6 +76,11 @@ fn carried(quantity: Quantity, from: Shape, to: Shape) -> Quantity? {
   }
 }
 
+spec fn is_undecided(sheet: Sheet, quantity: Quantity) -> Bool {
+  (any values: Values { sheet.allows(values) and value(values, quantity) == 0 })
+    and (any values: Values { sheet.allows(values) and value(values, quantity) > 0 })
+}
+
 // The cells of the first page that have no entry, and may or may not be zero.
 pub fn blanks(solution: Solution) -> List<Quantity> {
   // Filling these in overwrites no entry, and leaves the later pages alone.
@@ -83,6 +88,21 @@ pub fn blanks(solution: Solution) -> List<Quantity> {
     not solution.sheet.entries.has(quantity)
       and quantity is :dimension(cell)
       and cell.page == solution.sheet.shape.first_page
+  }
+
+  // Each has a range that was really worked out, and that allows 0.
+  claim every quantity in result {
+    not solution.is_contradiction() and solution.range(quantity).has(0)
+  }
+
+  // No untyped cell is missed that's 0 in one sequence and more in another.
+  spec sheet = solution.sheet
+  claim every cell: Cell {
+    if is_cell(sheet.shape, cell)
+        and cell.page == sheet.shape.first_page
+        and is_undecided(sheet, :dimension(cell)) {
+      sheet.entries.has(:dimension(cell)) or result.has(:dimension(cell))
+    }
   }
 
   shape = solution.sheet.shape

@@ -1,4 +1,6 @@
+import ./drawing { scribbled, small_sheet }
 import ./helpers { dimension, rank, sheet_of, total }
+import ./solver { solve }
 
 // E∞ is page 4 of the wide grid, and page 3 of the narrow one.
 const wide = Shape { columns: 4, rows: 3 }
@@ -30,4 +32,18 @@ test "growing leaves the new page blank, and shrinking again gives the sheet bac
   grown = resized(sheet, wide)
   expect grown == sheet_of(wide, [(dimension(2, 0, 2), "5"), (dimension(4, 0, 2), "1-2")])
   expect resized(grown, narrow) == sheet
+}
+
+test "any one of the blanks can be 0 without a contradiction" {
+  set_time_limit(120s)
+  var tried = 0
+  for seed in 0..100 {
+    sheet = scribbled(seed, small_sheet(seed))
+    for blank in blanks(solve(sheet)) {
+      expect not solve(with_zeros(sheet, [blank])).is_contradiction()
+      tried += 1
+    }
+  }
+
+  expect tried >= 100
 }
