@@ -105,15 +105,31 @@ pub fn blanks(solution: Solution) -> List<Quantity> {
     }
   }
 
+  if solution.is_contradiction() { return [] }
   shape = solution.sheet.shape
-  shape.cells(shape.first_page).map(cell => Quantity.dimension(cell)).filter(quantity => {
-    range = solution.range(quantity)
-    not solution.sheet.entries.has(quantity) and range.low == 0 and not range.is_zero()
-  })
+  cells = shape.cells(shape.first_page)
+  prove every cell: Cell {
+    if cell.page == shape.first_page and shape.has_cell(cell) {
+      cells.has(Cell { page: shape.first_page, p: cell.p, q: cell.q })
+    }
+  }
+
+  cells.map(cell => Quantity.dimension(cell)).filter(quantity => is_blank(solution, quantity))
+}
+
+fn is_blank(solution: Solution, quantity: Quantity) -> Bool {
+  claim if result {
+    not solution.sheet.entries.has(quantity) and solution.range(quantity).has(0)
+  }
+
+  claim if is_undecided(solution.sheet, quantity) { result or solution.sheet.entries.has(quantity) }
+
+  range = solution.range(quantity)
+  not solution.sheet.entries.has(quantity) and range.low == 0 and not range.is_zero()
 }
 
 pub fn with_zeros(take sheet: Sheet, quantities: [Quantity]) -> Sheet {
-  claim result.shape == old sheet.shape
+  claim result.shape == old sheet.shape and result.title == old sheet.title
   claim every quantity: Quantity {
     result.entries.get(quantity)
       == (if quantities.has(quantity) {

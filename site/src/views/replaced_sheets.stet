@@ -31,7 +31,9 @@ pub view ReplacedSheets() {
       view label() { "Replaced sheets" }
       for at, sheet in desk.replaced key at {
         <menus.MenuItem aria-label={title_of(sheet)} on.click={desk.open(sheet)}>
-          <span class="listed-sheet">{title_of(sheet)}<small class="muted">{size_of(sheet)}</small></span>
+          <span class="listed-sheet">
+            {title_of(sheet)}<small class="muted">{size_of(sheet)}</small>
+          </span>
         </menus.MenuItem>
       }
       <menus.MenuItem class="danger" on.click={ask_to_forget()}>"Forget them…"</menus.MenuItem>

@@ -35,7 +35,9 @@ pub view Toolbar() {
       view label() { "Examples" }
       for example in Example.all {
         <menus.MenuItem aria-label={example.title} on.click={desk.open(example.sheet())}>
-          <span class="listed-sheet">{example.title}<small class="muted">{example.lesson}</small></span>
+          <span class="listed-sheet">
+            {example.title}<small class="muted">{example.lesson}</small>
+          </span>
         </menus.MenuItem>
       }
     </menus.Menu>
