@@ -624,3 +624,12 @@ test "blanks aren't filled during a contradiction, which hides those that can't 
   expect tab.is_visible("These 2 entries contradict each other")
   expect tab.is_disabled("Fill blanks with 0")
 }
+
+test "adding a row leaves her looking at E∞, with what she typed there" {
+  tab = open_tab("/")
+  tab.click("E∞")
+  enter(tab, "E∞(0,3)", "1")
+  tab.click("Add a row")
+  expect tab.texts(css("[role=tab][aria-selected=true]")) == ["E∞"]
+  expect tab.value("E∞(0,3)") == "1"
+}
