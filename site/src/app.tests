@@ -633,3 +633,20 @@ test "adding a row leaves her looking at E∞, with what she typed there" {
   expect tab.texts(css("[role=tab][aria-selected=true]")) == ["E∞"]
   expect tab.value("E∞(0,3)") == "1"
 }
+
+test "the open page and the picked cell keep their names while the grid changes size" {
+  set_time_limit(120s)
+  tab = open_sheet(Sheet { shape: Shape { columns: 4, rows: 3 } })
+  page = each("E2", "E∞")
+  tab.click(page)
+  tab.focus("{page}(0,1)")
+
+  // E∞ is page 4 at first, and these take it up to 6 and down to 3.
+  grow = ["Add a column", "Add a row", "Add a column", "Add a row"]
+  shrink = ["Undo", "Undo", "Undo", "Undo", "Remove a column", "Undo", "Redo"]
+  for button in grow[..] + shrink {
+    tab.click(button)
+    expect (button, tab.texts(css("[role=tab][aria-selected=true]"))) == (button, [Text(page)])
+    expect tab.texts(css(".why h2 .sr-only")) == ["{page}(0,1) is unknown"]
+  }
+}
