@@ -2,10 +2,11 @@
 import storage
 import extra/undo
 import widgets/toasts
+import ./rules/editing { carried }
 import ./rules/examples { Example }
 import ./rules/replaced { is_worth_keeping, set_aside }
 import ./rules/saving { could_be_typed, read_sheet }
-import ./rules/shape { Cell, Quantity }
+import ./rules/shape { Cell, Quantity, Shape, max_side }
 import ./rules/sheet { Sheet }
 import ./rules/solver { solve }
 import ./rules/typing { max_entry, read_range }
@@ -29,18 +30,29 @@ pub live culprits = @solution.culprits()
 
 pub var history = undo.History<Sheet>.new()
 
+// E∞'s number depends on the grid. So it's chosen as the highest that any grid has, and a quantity
+// is kept with the grid on which it was chosen.
 var chosen_page = 0
-var chosen: Quantity? = none
+var chosen: (Quantity, Shape)? = none
 
 // The grid can change under what was chosen, so these keep to what it has now.
 pub live page = @chosen_page.clamp(@shape.first_page, @shape.last_page())
-pub live selected: Quantity? = if @chosen is some(it) and @shape.has(it) { it } else { none }
 
-pub fn turn_to(number: Int) { @chosen_page = number }
+pub live selected: Quantity? = if @chosen is some((quantity, grid))
+    and carried(quantity, grid, @shape) is some(it)
+    and @shape.has(it) {
+  it
+} else {
+  none
+}
+
+pub fn turn_to(number: Int) {
+  @chosen_page = if number == @shape.last_page() { max_side } else { number }
+}
 
 pub fn select(quantity: Quantity) {
-  @chosen = quantity
-  if quantity is :dimension(cell) | :rank(cell) { @chosen_page = cell.page }
+  @chosen = (quantity, @shape)
+  if quantity is :dimension(cell) | :rank(cell) { turn_to(cell.page) }
 }
 
 // Every change to the sheet comes through here, so that it can be undone.

@@ -67,7 +67,8 @@ spec fn is_enlarged(sheet: Sheet, shape: Shape) -> Bool {
     and (every quantity, _ in sheet.entries { is_quantity(sheet.shape, quantity) })
 }
 
-fn carried(quantity: Quantity, from: Shape, to: Shape) -> Quantity? {
+// What a place on the old grid is called on the new one.
+pub fn carried(quantity: Quantity, from: Shape, to: Shape) -> Quantity? {
   match quantity {
     :dimension(cell) if cell.page == from.last_page() =>
       Quantity.dimension(cell.on_page(to.last_page()))
