@@ -650,3 +650,13 @@ test "the open page and the picked cell keep their names while the grid changes 
     expect tab.texts(css(".why h2 .sr-only")) == ["{page}(0,1) is unknown"]
   }
 }
+
+test "the entries that a cell rests on can be reached from the keyboard" {
+  tab = open_example(:hopf)
+  tab.click("E∞")
+  tab.focus("E∞(0,1)")
+  tab.press("shift+enter")
+  for _ in 0..2 { tab.press("tab") }
+  expect tab.texts(css(".why h2 .sr-only")) == ["E∞(0,1) = 0"]
+  expect tab.is_focused("H1 = 0")
+}
