@@ -660,3 +660,23 @@ test "the entries that a cell rests on can be reached from the keyboard" {
   expect tab.texts(css(".why h2 .sr-only")) == ["E∞(0,1) = 0"]
   expect tab.is_focused("H1 = 0")
 }
+
+test "from any field, the keyboard reaches each entry of its explanation, and comes back" {
+  set_time_limit(120s)
+  sheet = each(Example.hopf, Example.circle_bundle).sheet()
+  tab = open_sheet(sheet)
+  for page in [sheet.shape.first_page, sheet.shape.last_page()] {
+    for (_, name) in fields_on(tab, sheet.shape, page) {
+      tab.focus(name)
+      entries = tab.texts(css(".findings .chip .sr-only"))
+      tab.press("shift+enter")
+      for entry in entries {
+        tab.press("tab")
+        expect tab.texts(css(".chip:focus .sr-only")) == [entry]
+      }
+
+      tab.press("escape")
+      expect tab.is_focused(name)
+    }
+  }
+}
