@@ -99,7 +99,7 @@ main { display: grid; grid-template-columns: minmax(0, 1fr) 24rem; gap: 1.25rem;
 .stroke.undecided { border-top: 2px dashed var(--open) }
 
 /* Findings */
-.findings { display: grid; grid-template-columns: minmax(0, 1fr); gap: 1rem; outline: 0 }
+.findings { display: grid; grid-template-columns: minmax(0, 1fr); gap: 1rem; border-radius: .75rem }
 .findings .paper { position: relative }
 .findings h2 { margin: 0 0 .5rem; font: 600 1.3rem var(--serif) }
 .findings h3 { margin: 1rem 0 .4rem; color: var(--pencil); font-size: .8rem; font-weight: 400 }

@@ -53,6 +53,14 @@ fn move_focus(quantity: Quantity, key: KeyEvent, text: Str) {
   }
 }
 
+pub fn focus_selected() {
+  quantity = desk.selected else return
+
+  // This turns back to its page, if another has been opened since.
+  desk.select(quantity)
+  Window.focus(id_of(quantity))
+}
+
 // As in a spreadsheet, typing replaces what a field held.
 fn select_text(handle: EventHandle) {
   if browser.event_of(handle)?.target?.as<HTMLInputElement>() is some(input) { input.select() }
@@ -104,7 +112,10 @@ pub view Field(quantity: Quantity) {
         select_again(quantity)
       }
       on.keydown={
-        if event.key == "Enter" {
+        // Tabbing to the findings would pick each field on the way, and so change what's explained.
+        if event.key == "Enter" and event.shift {
+          Window.focus("findings")
+        } else if event.key == "Enter" {
           select_text(event.handle)
         } else {
           move_focus(quantity, event, value)

@@ -4,13 +4,20 @@ import ../rules/chain { explain, explain_clash }
 import ../rules/shape { Quantity }
 import ../rules/verdict { judge }
 import ../wording
+import ./field { focus_selected }
 import ./steps { Chip, Statement, Steps }
 
 live verdict = judge(desk.solution)
 live open_count = desk.shape.ranks().count(rank => desk.solution.range(rank).only() is none)
 
 pub view Findings() {
-  <aside class="findings" aria-label="Findings" tabindex="-1">
+  <aside
+    id="findings"
+    class="findings"
+    aria-label="Findings"
+    tabindex="-1"
+    on.keydown.escape={focus_selected()}
+  >
     if @verdict is :contradiction {
       <Contradiction/>
     } else {
@@ -53,6 +60,7 @@ view Summary() {
         "{@open_count.with_noun("rank is", "ranks are")} still open."
       }
       " Pick any cell, arrow or total to type in it, or to see why it's what it is."
+      <span class="wide-only">" Shift+Enter comes here from a field, and Escape goes back."</span>
     </p>
   </section>
 }
