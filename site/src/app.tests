@@ -1,5 +1,5 @@
 import json
-import test_tabs { BoundingBox, BrowserTab, css, open_tab }
+import test_tabs { BoundingBox, BrowserTab, becomes_true, css, open_tab }
 import ./rules/chain { Chain, explain, explain_clash }
 import ./rules/drawing { large_sheet, overstepped, small_sheet }
 import ./rules/examples { Example }
@@ -679,4 +679,19 @@ test "from any field, the keyboard reaches each entry of its explanation, and co
       expect tab.is_focused(name)
     }
   }
+}
+
+fn is_scrolled_into_view(tab: BrowserTab, part: Str, scroller: Str) -> Bool {
+  (inner, outer) = (tab.bounding_box(css(part)), tab.bounding_box(css(scroller)))
+  outer.x - 1.0 <= inner.x and inner.x + inner.width <= outer.x + outer.width + 1.0
+}
+
+test "the keyboard can scroll to the alternating sum of a wide sheet" {
+  set_time_limit(120s)
+  tab = start_sheet("1 2 3 4 5 6 6 5 4 3 2 1", "1 0 0 0 0 0 0 0 0 0 0 1", 2)
+  tab.resize(1280, 800)
+  tab.focus("H0")
+  tab.press("shift+tab")
+  for _ in 0..25 { tab.press("right") }
+  expect becomes_true(5s, () => is_scrolled_into_view(tab, ".on-page .euler", ".totals"))
 }
