@@ -695,3 +695,25 @@ test "the keyboard can scroll to the alternating sum of a wide sheet" {
   for _ in 0..25 { tab.press("right") }
   expect becomes_true(5s, () => is_scrolled_into_view(tab, ".on-page .euler", ".totals"))
 }
+
+test "the keyboard can scroll to both ends of the grid and of the totals" {
+  set_time_limit(120s)
+  tab = open_sheet(Sheet { shape: Shape { columns: each(6, 12), rows: 2 } })
+  tab.resize(320, 800)
+  (scroller, first_field, left_end, right_end) = each(
+    (
+      ".board-scroller",
+      "E2(0,1)",
+      ".board .letter:nth-last-of-type(2)",
+      ".board .letter:last-of-type",
+    ),
+    (".totals", "H0", ".on-page th", ".on-page .euler"),
+  )
+  expect tab.overflows_horizontally(css(scroller))
+  tab.focus(first_field)
+  tab.press("shift+tab")
+  for (key, end) in [("right", right_end), ("left", left_end)] {
+    for _ in 0..20 { tab.press(key) }
+    expect becomes_true(5s, () => is_scrolled_into_view(tab, end, scroller))
+  }
+}
