@@ -57,7 +57,7 @@ pub view Board() {
   live cells = desk.shape.cells(desk.page)
   live arrows = desk.arrows_on(desk.page)
 
-  <div class="board-scroller">
+  <div class="board-scroller" tabindex="0" role="group" aria-label="Grid">
     <div
       class="board"
       style.min-width="{@width / step_x * column_room(desk.page)}rem"

@@ -11,7 +11,7 @@ fn figure(number: Int?) -> Text {
 pub view Totals() {
   live sums = diagonal_sums(desk.solution, desk.page)
 
-  <div class="totals">
+  <div class="totals" tabindex="0" role="group" aria-label="Totals">
     <table aria-label="Diagonals">
       <thead>
         <tr>
