@@ -717,3 +717,22 @@ test "the keyboard can scroll to both ends of the grid and of the totals" {
     expect becomes_true(5s, () => is_scrolled_into_view(tab, end, scroller))
   }
 }
+
+test "she's told when what was saved can't be read, and its text is kept" {
+  tab = open_tab("/")
+  expect tab.count(css(".alert")) == 0
+  (key, notice) = each(
+    ("sheet", "Your saved sheet couldn't be read, so this is an example."),
+    ("replaced sheets", "Your replaced sheets couldn't be read."),
+  )
+  off_its_grid = `{"shape":{"columns":1,"rows":1},"entries":[[{"total":9},{"low":4}]]}`
+  damaged = each(off_its_grid.first_bytes(40), off_its_grid)
+  saved = if key == "sheet" { Text(damaged) } else { "[{damaged}]" }
+  tab.store(:local, key, saved)
+  tab.reload()
+  expect tab.texts(css(".alert")) == [Text(notice)]
+  enter(tab, "Title", "Thesis")
+  tab.click("New sheet")
+  tab.click("Start blank")
+  expect tab.count(css(".alert")) == 0 and tab.stored(:local, "{key}.unread") == saved
+}
