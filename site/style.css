@@ -23,6 +23,7 @@ html, body { background: var(--desk); color: var(--ink) }
 .masthead { display: flex; flex-wrap: wrap; gap: .5rem 1rem; align-items: center; justify-content: space-between; padding: .8rem 0 }
 .masthead h1 { margin: 0; font: 600 1.5rem var(--serif) }
 .masthead em { color: var(--forced); font-weight: 400 }
+.app > .alert { margin: 0 0 .8rem }
 main { display: grid; grid-template-columns: minmax(0, 1fr) 24rem; gap: 1.25rem; align-items: start }
 .paper { padding: 1rem 1.25rem; background: var(--paper); border: 1px solid var(--rule); border-radius: .75rem }
 .math { font-family: var(--serif); font-size: 1.15em; white-space: nowrap }

@@ -1,6 +1,7 @@
 import browser
 import widgets/tabs
 import widgets/toasts
+import ./desk
 import ./views/board { Board }
 import ./views/findings { Findings }
 import ./views/stack { Stack }
@@ -25,6 +26,14 @@ view Page() {
       <h1>"Spectral Sequence " <em>"Scratch Grid"</em></h1>
       <Toolbar/>
     </header>
+    if desk.is_sheet_unreadable {
+      <p class="alert warning" role="alert">
+        "Your saved sheet couldn't be read, so this is an example."
+      </p>
+    }
+    if desk.are_replaced_unreadable {
+      <p class="alert warning" role="alert">"Your replaced sheets couldn't be read."</p>
+    }
     <main>
       <section class="paper" aria-label="Sheet">
         <SheetBar/>

@@ -5,7 +5,7 @@ import widgets/toasts
 import ./rules/editing { carried }
 import ./rules/examples { Example }
 import ./rules/replaced { is_worth_keeping, set_aside }
-import ./rules/saving { could_be_typed, read_sheet }
+import ./rules/saving { could_be_typed, read_sheet, read_sheets }
 import ./rules/shape { Cell, Quantity, Shape, max_side }
 import ./rules/sheet { Sheet }
 import ./rules/solver { solve }
@@ -20,9 +20,12 @@ live saved = storage.slot(
   on.outside_change: @history.clear(),
 )
 
-live saved_replaced = storage.slot("replaced sheets", List<Sheet>())
+live saved_replaced = storage.slot("replaced sheets", List<Sheet>(), from_text: read_sheets)
 
-pub live replaced = @saved_replaced.value.filter(it => could_be_typed(it))
+pub live is_sheet_unreadable = @saved.is_unreadable
+pub live are_replaced_unreadable = @saved_replaced.is_unreadable
+
+pub live replaced = @saved_replaced.value
 pub live sheet = @saved.value
 pub live shape = @sheet.shape
 pub live solution = solve(@sheet)

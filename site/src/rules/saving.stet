@@ -25,3 +25,12 @@ pub fn read_sheet(text: Str) -> Sheet? {
   sheet = try json.try_decode<Sheet>(text)
   if could_be_typed(sheet) { sheet } else { none }
 }
+
+pub fn read_sheets(text: Str) -> List<Sheet>? {
+  claim if result is some(sheets) {
+    every sheet in sheets { is_well_formed(sheet) }
+  }
+
+  sheets = try json.try_decode<List<Sheet>>(text)
+  if sheets.all(sheet => could_be_typed(sheet)) { sheets } else { none }
+}
