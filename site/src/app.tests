@@ -736,3 +736,32 @@ test "she's told when what was saved can't be read, and its text is kept" {
   tab.click("Start blank")
   expect tab.count(css(".alert")) == 0 and tab.stored(:local, "{key}.unread") == saved
 }
+
+test "what's seen of a field and its heading calls a value forced only when it is" {
+  set_time_limit(120s)
+  sheet = drawn_sheet(each(0..4), 3)
+  (tab, shape, solution) = (open_sheet(sheet), sheet.shape, solve(sheet))
+  for (quantity, name) in fields_on(tab, shape, shape.first_page) {
+    range = solution.range(quantity)
+    expect (tab.count(css("input.forced[aria-label='{name}']")) == 1) == (range.high == range.low)
+
+    // The other tests read the copy that's for screen readers.
+    tab.focus(name)
+    expect tab.texts(css(".why h2 .math"))[0].ends_with(" {wording.relation(range)}")
+  }
+}
+
+test "each cell lies above its p, and beside its q" {
+  set_time_limit(120s)
+  tab = open_sheet(Sheet { shape: Shape { columns: 3, rows: 2 } })
+  labels = css(".board text:not(.letter)")
+  boxes = tab.bounding_boxes(labels)
+  for p in 0..3 {
+    for q in 0..2 {
+      field = tab.bounding_box("E2({p},{q})")
+      below = boxes.find_where(it => field.x < it.x < field.x + field.width) else panic("no p")
+      beside = boxes.find_where(it => field.y < it.y < field.y + field.height) else panic("no q")
+      expect (tab.texts(labels)[below], tab.texts(labels)[beside]) == ("{p}", "{q}")
+    }
+  }
+}
