@@ -59,5 +59,6 @@ view Legend() {
     <li><span class="stroke positive"></span>"must act"</li>
     <li><span class="stroke undecided"></span>"may act"</li>
     <li><span class="stroke zero"></span>"can't act"</li>
+    <li>"Everything outside the grid is 0."</li>
   </ul>
 }

@@ -765,3 +765,11 @@ test "each cell lies above its p, and beside its q" {
     }
   }
 }
+
+test "a sequence that's cut off to fit is a contradiction, and the page says what it assumes" {
+  // S¹ → S^∞ → CP^∞, as far as column 4. The arrow from (4,1) would leave the grid.
+  tab = start_sheet("1 0 1 0 1", "1 1", 2)
+  enter(tab, "H5", "0")
+  expect tab.texts(css(".culprit-chip .sr-only")) == ["E2(4,1) = 1", "H5 = 0"]
+  expect tab.is_visible("Everything outside the grid is 0.")
+}
