@@ -15,6 +15,7 @@ pub fn name(shape: Shape, quantity: Quantity) -> Text {
     :dimension(cell) => "E{page_name(shape, cell.page)}{place(cell)}"
     :rank(cell) => "d{cell.page}{place(cell)}"
     :total(n) => "H{n}"
+    :beyond(n) => "H{n} beyond"
   }
 }
 
@@ -31,8 +32,15 @@ pub fn relation(range: Range) -> Text {
 
 // Says why the equation that these laws add up to is true.
 pub fn reason(shape: Shape, laws: [Law]) -> Text {
-  if laws is [:diagonal(n)] { return "What survives on diagonal {n} adds up to its total." }
-  if laws.size == all_laws(shape).size { return "The alternating sum is the same on every page." }
+  if laws is [:diagonal(n)] {
+    reach = if shape.crosses_edge(n) { ", in the grid and beyond its edge," } else { "" }
+    return "What survives on diagonal {n}{reach} adds up to its total."
+  }
+
+  if laws.size == all_laws(shape).size {
+    if not shape.has_open_edge() { return "The alternating sum is the same on every page." }
+    return "Count the whole grid, even degrees against odd. Each arrow cancels, unless it crosses an edge."
+  }
 
   var cells = List<Cell>(), diagonals = List<Text>()
   for law in laws {

@@ -1,4 +1,4 @@
-import ./rules/drawing { large_sheet, overstepped, small_sheet }
+import ./rules/drawing { large_sheet, open_sheet_up_to, overstepped, small_sheet }
 import ./rules/equation { Equation }
 import ./rules/law { turns }
 import ./rules/shape { Cell }
@@ -57,20 +57,33 @@ fn is_accounted_for(equation: Equation) -> Bool {
     }))
   }
 
+  if sentence.starts_with("Count the whole grid") {
+    return terms.all(term => match term {
+      :dimension(cell) => cell.page == shape.first_page
+      :rank(cell) => shape.has_cell(cell) != shape.has_cell(cell.target())
+      else => true
+    })
+  }
+
   (cells, diagonals) = named_in(sentence)
   terms.all(term => match term {
     :dimension(cell) =>
       cells.has(place(cell)) or (cell.page == shape.last_page() and diagonals.has(cell.p + cell.q))
     :rank(cell) => cells.has(place(cell)) or cells.has(place(cell.target()))
-    :total(n) => diagonals.has(n)
+    :total(n) | :beyond(n) => diagonals.has(n)
   })
 }
 
 test "each step's sentence accounts for every term of its equation" {
   set_time_limit(120s)
   var counted_together = 0
-  for seed in 0..200 {
-    sheet = if seed < 8 { large_sheet(seed) } else { small_sheet(seed) }
+  for seed in 0..300 {
+    sheet = match seed {
+      0..=7 => large_sheet(seed)
+      8..=199 => small_sheet(seed)
+      else => open_sheet_up_to(seed, 5)
+    }
+
     for step in solve(sheet).ledger.steps {
       expect is_accounted_for(step.equation)
       if reason(sheet.shape, step.equation.laws).starts_with("Count") { counted_together += 1 }

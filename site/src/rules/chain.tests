@@ -1,5 +1,5 @@
 import random
-import ./drawing { large_sheet, overstepped, scribbled, small_sheet }
+import ./drawing { large_sheet, open_sheet_up_to, overstepped, scribbled, small_sheet }
 import ./examples { Example }
 import ./helpers { dimension, rank, sheet_of, total }
 import ./model { fates_of }
@@ -146,5 +146,13 @@ test "chains hold on large sheets, with and without contradictions" {
   sheet = large_sheet(seed)
   expect_chains_hold(sheet, 60)
   expect_chains_hold(scribbled(seed, sheet), 60)
+  expect_chains_hold(overstepped(seed, sheet) else return, 0)
+}
+
+test "chains hold across open edges" {
+  set_time_limit(120s)
+  seed = each(0..200)
+  sheet = open_sheet_up_to(seed, if seed < 12 { 12 } else { 5 })
+  expect_chains_hold(sheet, 100)
   expect_chains_hold(overstepped(seed, sheet) else return, 0)
 }

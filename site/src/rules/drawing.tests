@@ -11,6 +11,18 @@ import ./typing { max_entry }
 // Up to 6 by 6, with numbers so small that they often leave no slack.
 pub fn small_sheet(seed: Int) -> Sheet { agreeing_sheet(seed, 2, 6, [1, 2]) }
 
+// With one edge open, or both.
+pub fn open_sheet_up_to(seed: Int, longest: Side) -> Sheet {
+  agreeing_sheet(
+    seed,
+    1,
+    longest,
+    [1, 2, 40],
+    is_right_open: seed % 3 != 0,
+    is_top_open: seed % 3 != 1,
+  )
+}
+
 // Up to the largest grid, and the largest numbers that can be typed.
 pub fn large_sheet(seed: Int) -> Sheet {
   agreeing_sheet(seed, [1, 6, 10, 12][seed % 4], 12, [1, 3, 40, 4000])
@@ -18,11 +30,18 @@ pub fn large_sheet(seed: Int) -> Sheet {
 
 // Each entry is a range round its value in one drawn sequence. One of `scales` is the most classes
 // that meet any fate in it.
-fn agreeing_sheet(seed: Int, shortest: Side, longest: Side, scales: [Int]) -> Sheet {
+fn agreeing_sheet(
+  seed: Int,
+  shortest: Side,
+  longest: Side,
+  scales: [Int],
+  is_right_open: Bool = false,
+  is_top_open: Bool = false,
+) -> Sheet {
   var rng = random.new(seed)
   columns = shortest + rng.below(longest - shortest + 1)
   rows = shortest + rng.below(longest - shortest + 1)
-  shape = Shape { columns, rows, first_page: rng.below(3) }
+  shape = Shape { columns, rows, first_page: rng.below(3), is_right_open, is_top_open }
   (fates, most, rarity) = (fates_of(shape), one_of(edit rng, scales), 1 + rng.below(5))
   counts = fates.map(_ => if rng.below(rarity) == 0 { 1 + rng.below(most) } else { 0 })
   values = tally(fates, counts)
@@ -34,7 +53,7 @@ fn agreeing_sheet(seed: Int, shortest: Side, longest: Side, scales: [Int]) -> Sh
   )
   vague_share = one_of(edit rng, [0, 0, 4, 16])
 
-  var sheet = Sheet { shape }, quantities = values.keys()
+  var sheet = Sheet { shape }, quantities = values.keys().filter(it => it is not :beyond(_))
   rng.shuffle(edit quantities)
   for quantity in quantities {
     value = values[quantity]
@@ -52,7 +71,7 @@ fn agreeing_sheet(seed: Int, shortest: Side, longest: Side, scales: [Int]) -> Sh
 fn part_of(shape: Shape, quantity: Quantity) -> Int {
   match quantity {
     :dimension(cell) if cell.page == shape.first_page => 0
-    :total(_) => 1
+    :total(_) | :beyond(_) => 1
     :dimension(cell) => if cell.page == shape.last_page() { 2 } else { 3 }
     :rank(_) => 4
   }

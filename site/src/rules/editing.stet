@@ -32,7 +32,7 @@ pub fn resized(sheet: Sheet, shape: Shape) -> Sheet {
     }
   }
 
-  // Making the grid larger loses nothing.
+  // Making the grid larger, or opening an edge, loses nothing.
   claim if is_enlarged(sheet, shape) { result.entries.size == sheet.entries.size }
 
   var moved = Sheet { title: sheet.title, shape }
@@ -63,6 +63,8 @@ pub fn resized(sheet: Sheet, shape: Shape) -> Sheet {
 spec fn is_enlarged(sheet: Sheet, shape: Shape) -> Bool {
   shape.columns >= sheet.shape.columns
     and shape.rows >= sheet.shape.rows
+    and (shape.is_right_open or not sheet.shape.is_right_open)
+    and (shape.is_top_open or not sheet.shape.is_top_open)
     and shape.first_page == sheet.shape.first_page
     and (every quantity, _ in sheet.entries { is_quantity(sheet.shape, quantity) })
 }

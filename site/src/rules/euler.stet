@@ -1,5 +1,6 @@
 // The proof that the alternating sum of the diagonals is the same on every page. Each arrow joins
 // one diagonal to the next, so it takes as much from the even diagonals as from the odd ones.
+// That's only so if no arrow can cross an edge.
 import ./sequence {
   Values, diagonal_sum, final_page, is_sequence, rank_out, top_degree, turns_rightly,
 }
@@ -16,6 +17,7 @@ pub spec fn alternating_sum(shape: Shape, values: Values, page: Int, count: Int)
 }
 
 pub proof fn alternating_sum_is_kept(shape: Shape, values: Values, page: Int) {
+  require not shape.has_open_edge()
   require is_sequence(shape, values) and shape.first_page <= page <= final_page(shape)
   claim alternating_sum(shape, values, page, top_degree(shape) + 1)
     == alternating_sum(shape, values, shape.first_page, top_degree(shape) + 1)
@@ -39,6 +41,7 @@ spec fn leaving(shape: Shape, values: Values, page: Int, n: Int, columns: Int) -
 
 // Among the first `count` diagonals, only what leaves the last of them is unmatched.
 proof fn losses_cancel(shape: Shape, values: Values, page: Int, count: Int) {
+  require not shape.has_open_edge()
   require is_sequence(shape, values) and shape.first_page <= page < final_page(shape)
   require 0 <= count <= top_degree(shape) + 1
 
@@ -59,6 +62,7 @@ proof fn losses_cancel(shape: Shape, values: Values, page: Int, count: Int) {
 
 // A diagonal loses what leaves it, and what leaves the one before it, `page` columns to the left.
 proof fn diagonal_turns(shape: Shape, values: Values, page: Int, n: Int, columns: Int) {
+  require not shape.has_open_edge()
   require is_sequence(shape, values) and shape.first_page <= page < final_page(shape)
   require 0 <= n <= top_degree(shape) and 0 <= columns <= shape.columns
   claim diagonal_sum(shape, values, page + 1, n, columns)
@@ -71,6 +75,7 @@ proof fn diagonal_turns(shape: Shape, values: Values, page: Int, n: Int, columns
 
 // No arrow leaves the last `page` columns.
 proof fn right_edge_is_quiet(shape: Shape, values: Values, page: Int, n: Int, columns: Int) {
+  require not shape.has_open_edge()
   require 0 <= page <= final_page(shape) and -1 <= n <= top_degree(shape) + 1
   require shape.columns - page <= columns <= shape.columns
   decreases columns + page
@@ -82,6 +87,7 @@ proof fn right_edge_is_quiet(shape: Shape, values: Values, page: Int, n: Int, co
 
 // No arrow comes into the first diagonal, or leaves the last.
 proof fn nothing_leaves(shape: Shape, values: Values, page: Int, n: Int, columns: Int) {
+  require not shape.has_open_edge()
   require 0 <= page <= final_page(shape) and (n == -1 or n == top_degree(shape))
   require 0 <= columns <= shape.columns
   claim leaving(shape, values, page, n, columns) == 0

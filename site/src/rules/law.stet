@@ -67,5 +67,6 @@ fn diagonal_sides(shape: Shape, n: Int) -> Sides {
     if shape.has_cell(cell) { left.push(:dimension(cell)) }
   }
 
+  if shape.crosses_edge(n) { left.push(:beyond(n)) }
   Sides { left, right: [:total(n)] }
 }

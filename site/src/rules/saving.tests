@@ -29,10 +29,31 @@ test "a saved entry is read only if the grid has a place for it" {
   outside = each(
     total(-1),
     total(4),
+    Quantity.beyond(3),
     rank(2, 1, 1),
     dimension(1, 0, 0),
     dimension(4, 0, 0),
     rank(2, Int.max_value(), 1),
   )
   expect read_sheet(saved_with(outside, Range {})) is none
+}
+
+test "a saved rank is read only if one end of its arrow is in the grid" {
+  shape = Shape { columns: 3, rows: 2, first_page: 0, is_right_open: true, is_top_open: true }
+  (most, least) = (Int.max_value(), -Int.max_value() - 1)
+  inside = [rank(2, 0, 2), rank(2, 2, 1), rank(0, 1, 1)]
+  outside = [
+    rank(2, 1, 2),
+    rank(2, 0, 3),
+    rank(2, 2, 0),
+    rank(0, 0, most),
+    rank(2, most, 2),
+    rank(most, 1, 2),
+    rank(least, 0, 2),
+    rank(2, 0, least),
+  ]
+  for quantity in inside[..] + outside {
+    saved = json.encode(Sheet { shape, entries: Map.of([quantity], it => (it, Range {})) })
+    expect (quantity, read_sheet(saved) is not none) == (quantity, inside.has(quantity))
+  }
 }

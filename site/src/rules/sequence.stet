@@ -1,7 +1,10 @@
 // What it means for numbers to be a spectral sequence. Every claim about the solver is stated in
 // these terms, and none of this runs. It calls none of shape.stet's functions, so that a slip there
 // can't change what the claims mean.
-import ./shape { Cell, Quantity, Shape, max_side }
+//
+// A sequence that goes on beyond an open edge is seen only through the grid. The arrows that cross
+// the edge may have any rank, and any amount may survive out there.
+import ./shape { Cell, Quantity, Shape, max_page }
 
 // A whole number for each dimension, rank and total. One that's left out is 0.
 pub type Values = Map<Quantity, Size>
@@ -16,23 +19,33 @@ spec fn is_in_grid(shape: Shape, p: Int, q: Int) -> Bool {
   0 <= p < shape.columns and 0 <= q < shape.rows
 }
 
-// On page r, an arrow runs r cells right and r - 1 cells down.
+// Whether a place is in the grid, or beyond an open edge.
+spec fn can_hold(shape: Shape, p: Int, q: Int) -> Bool {
+  0 <= p
+    and 0 <= q
+    and (p < shape.columns or shape.is_right_open)
+    and (q < shape.rows or shape.is_top_open)
+}
+
+// On page r, an arrow runs r cells right and r - 1 cells down. One of its ends has to be in the
+// grid.
 pub spec fn arrow_fits(shape: Shape, r: Int, p: Int, q: Int) -> Bool {
-  is_in_grid(shape, p, q) and is_in_grid(shape, p + r, q - (r - 1))
+  (is_in_grid(shape, p, q) and can_hold(shape, p + r, q - (r - 1)))
+    or (can_hold(shape, p, q) and is_in_grid(shape, p + r, q - (r - 1)))
 }
 
 // E∞ is the earliest page after the first on which no arrow fits.
 pub spec fn final_page(shape: Shape) -> Int { quiet_page_from(shape, shape.first_page + 1) }
 
-// From page 1 on, no arrow has more room than the one that leaves the top left corner.
+// From page 1 on, no arrow has more room than the one from the left column to the bottom row.
 spec fn quiet_page_from(shape: Shape, r: Int) -> Int {
-  require 1 <= r <= max_side
-  decreases max_side - r
-  claim r <= result <= max_side
-  claim not arrow_fits(shape, result, 0, shape.rows - 1)
-  claim result == r or arrow_fits(shape, result - 1, 0, shape.rows - 1)
+  require 1 <= r <= max_page
+  decreases max_page - r
+  claim r <= result <= max_page
+  claim not arrow_fits(shape, result, 0, result - 1)
+  claim result == r or arrow_fits(shape, result - 1, 0, result - 2)
 
-  if arrow_fits(shape, r, 0, shape.rows - 1) { quiet_page_from(shape, r + 1) } else { r }
+  if arrow_fits(shape, r, 0, r - 1) { quiet_page_from(shape, r + 1) } else { r }
 }
 
 pub spec fn is_cell(shape: Shape, cell: Cell) -> Bool {
@@ -46,11 +59,19 @@ pub spec fn is_arrow(shape: Shape, from: Cell) -> Bool {
 // The diagonals run from 0, through the bottom left corner, to this, through the top right.
 pub spec fn top_degree(shape: Shape) -> Int { (shape.columns - 1) + (shape.rows - 1) }
 
+// A diagonal that leaves the grid does so at one of its two ends.
+pub spec fn goes_beyond(shape: Shape, n: Int) -> Bool {
+  (can_hold(shape, n, 0) and not is_in_grid(shape, n, 0))
+    or (can_hold(shape, 0, n) and not is_in_grid(shape, 0, n))
+}
+
+// Whether it's one of the numbers that can be typed.
 pub spec fn is_quantity(shape: Shape, quantity: Quantity) -> Bool {
   match quantity {
     :dimension(cell) => is_cell(shape, cell)
     :rank(cell) => is_arrow(shape, cell)
     :total(n) => 0 <= n <= top_degree(shape)
+    :beyond(_) => false
   }
 }
 
@@ -88,10 +109,18 @@ pub spec fn diagonal_sum(shape: Shape, values: Values, page: Int, n: Int, column
   diagonal_sum(shape, values, page, n, p) + held(shape, values, Cell { page, p, q: n - p })
 }
 
+// All that survives on a diagonal, in the grid or beyond it.
+pub spec fn surviving(shape: Shape, values: Values, n: Int) -> Int {
+  require 0 <= n <= top_degree(shape)
+
+  diagonal_sum(shape, values, final_page(shape), n, shape.columns)
+    + (if goes_beyond(shape, n) { value(values, :beyond(n)) } else { 0 })
+}
+
 pub spec fn is_sequence(shape: Shape, values: Values) -> Bool {
   (every cell: Cell { turns_rightly(shape, values, cell) })
     and (every n in 0..=top_degree(shape) {
-      value(values, :total(n)) == diagonal_sum(shape, values, final_page(shape), n, shape.columns)
+      value(values, :total(n)) == surviving(shape, values, n)
     })
 }
 
@@ -102,5 +131,8 @@ pub spec fn degenerates(shape: Shape, values: Values) -> Bool {
 
 pub proof fn no_cell_is_overdrawn(shape: Shape, values: Values, cell: Cell) {
   require is_sequence(shape, values)
+
+  // An arrow can come from beyond the top edge, and what's held there isn't known.
+  require is_cell(shape, cell) or not shape.is_top_open
   claim rank_in(shape, values, cell) + rank_out(shape, values, cell) <= held(shape, values, cell)
 }

@@ -1,16 +1,24 @@
 // The geometry of a stack of grids: which cells, arrows and diagonals it has.
 import json { Json }
 import ./sequence {
-  Values, diagonal_sum, final_page, is_arrow, is_cell, is_quantity, top_degree, value,
+  Values, diagonal_sum, final_page, goes_beyond, is_arrow, is_cell, is_quantity, top_degree, value,
 }
 
 pub const max_side = 12
+pub const max_page = max_side + 1
 
 pub type Side = Int where 1 <= it <= max_side
 pub type FirstPage = Int where 0 <= it <= 2
 
-// Everything outside the grid is zero.
-pub data Shape { columns: Side, rows: Side, first_page: FirstPage = 2 }
+// Nothing is known of what's beyond an open edge. Everything else outside the grid is zero.
+pub data Shape {
+  columns: Side,
+  rows: Side,
+  first_page: FirstPage = 2,
+  is_right_open: Bool = false,
+  is_top_open: Bool = false,
+}
+
 Shape is Json
 
 // Column p and row q of one page, counted from the bottom left.
@@ -18,8 +26,9 @@ pub data Cell { page: Int, p: Int, q: Int }
 Cell is Json
 
 // One of the numbers that can be typed or deduced. An arrow is named by the cell that it leaves,
-// and a total is what survives on the diagonal p + q = n.
-pub type Quantity = dimension(Cell) | rank(Cell) | total(n: Int)
+// even if that's above the grid, and a total is what survives on the diagonal p + q = n. `beyond`
+// is the part of a total that's past an open edge. It has no field, and is only seen in chains.
+pub type Quantity = dimension(Cell) | rank(Cell) | total(n: Int) | beyond(n: Int)
 Quantity is Json
 
 // Dimensions sort before ranks, and those before totals.
@@ -28,6 +37,7 @@ pub fn Quantity.order(self) -> (Int, Int, Int, Int) {
     :dimension(cell) => (0, cell.page, cell.p, cell.q)
     :rank(cell) => (1, cell.page, cell.p, cell.q)
     :total(n) => (2, n, 0, 0)
+    :beyond(n) => (3, n, 0, 0)
   }
 }
 
@@ -46,12 +56,27 @@ pub fn Cell.source(self) -> Cell {
 
 pub fn Cell.on_page(self, page: Int) -> Cell { Cell { ..self, page } }
 
-// The page E∞, by which every arrow is too long for the grid.
+// The page E∞, by which every arrow is too long to have an end in the grid.
 pub fn Shape.last_page(self) -> Int {
   claim result == final_page(self)
-  claim @first_page < result <= max_side
+  claim @first_page < result <= max_page
 
-  max(@first_page, min(@columns - 1, @rows)) + 1
+  longest_arrow = match (@is_right_open, @is_top_open) {
+    (false, false) => min(@columns - 1, @rows)
+    (true, false) => @rows
+    (false, true) => @columns - 1
+    (true, true) => max(@columns - 1, @rows)
+  }
+
+  max(@first_page, longest_arrow) + 1
+}
+
+pub fn Shape.has_open_edge(self) -> Bool { @is_right_open or @is_top_open }
+
+pub fn Shape.crosses_edge(self, diagonal: Int) -> Bool {
+  claim result == goes_beyond(self, diagonal)
+
+  (@is_right_open and diagonal >= @columns) or (@is_top_open and diagonal >= @rows)
 }
 
 pub fn Shape.diagonal_count(self) -> Int {
@@ -72,7 +97,19 @@ pub fn Shape.has_arrow_from(self, cell: Cell) -> Bool {
   // Stopping at the last page leaves out no arrow.
   claim if result { cell.page < @last_page() }
 
-  @has_cell(cell) and @has_cell(cell.target())
+  if @has_cell(cell) {
+    return @has_cell(cell.target()) or @is_beyond_edge(cell.target())
+  }
+
+  // A saved entry can name any numbers, and these limits keep its target from overflowing.
+  is_near = @first_page <= cell.page < max_page and cell.p < @columns and cell.q < @rows + cell.page
+  is_near and @is_beyond_edge(cell) and @has_cell(cell.target())
+}
+
+fn Shape.is_beyond_edge(self, cell: Cell) -> Bool {
+  (cell.p >= @columns or cell.q >= @rows)
+    and (0 <= cell.p and (cell.p < @columns or @is_right_open))
+    and (0 <= cell.q and (cell.q < @rows or @is_top_open))
 }
 
 pub fn Shape.has(self, quantity: Quantity) -> Bool {
@@ -82,6 +119,7 @@ pub fn Shape.has(self, quantity: Quantity) -> Bool {
     :dimension(cell) => @has_cell(cell)
     :rank(cell) => @has_arrow_from(cell)
     :total(n) => 0 <= n < @diagonal_count()
+    :beyond(_) => false
   }
 }
 
@@ -93,8 +131,30 @@ pub fn Shape.cells(self, page: Int) -> List<Cell> {
 
   claim every cell in result { cell.page == page }
 
+  @cells_below(page, @rows)
+}
+
+// A page's cells, after those over an open top edge whose arrows may come down into the grid.
+pub fn Shape.sources(self, page: Int) -> List<Cell> {
+  require 0 <= page <= max_page
+  claim every cell: Cell {
+    if cell.page == page and is_arrow(self, cell) { result.has(cell) }
+  }
+
+  claim every cell in result { cell.page == page }
+
+  @cells_below(page, if @is_top_open { @rows + max(page - 1, 0) } else { @rows })
+}
+
+fn Shape.cells_below(self, page: Int, height: Int) -> List<Cell> {
+  claim every q in 0..height {
+    every p in 0..@columns { result.has(Cell { page, p, q }) }
+  }
+
+  claim every cell in result { cell.page == page }
+
   var cells = List<Cell>()
-  for q in reverse 0..@rows {
+  for q in reverse 0..height {
     for p in 0..@columns { cells.push(Cell { page, p, q }) }
   }
 
@@ -123,9 +183,9 @@ pub fn Shape.diagonal(self, page: Int, n: Int) -> List<Cell> {
 pub fn Shape.quantities(self) -> List<Quantity> {
   var quantities = List<Quantity>()
   for page in @first_page..=@last_page() {
-    for cell in @cells(page) {
+    for cell in @sources(page) {
       if @has_arrow_from(cell) { quantities.push(:rank(cell)) }
-      quantities.push(:dimension(cell))
+      if @has_cell(cell) { quantities.push(:dimension(cell)) }
     }
   }
 
@@ -156,12 +216,5 @@ fn Shape.ranks_on(self, page: Int) -> List<Quantity> {
     result.has(quantity) == (quantity is :rank(cell) and cell.page == page and @has(quantity))
   }
 
-  sources = @cells(page).filter(cell => @has_arrow_from(cell))
-  prove every cell: Cell {
-    if cell.page == page and @has_arrow_from(cell) {
-      sources.has(Cell { page, p: cell.p, q: cell.q })
-    }
-  }
-
-  sources.map(cell => Quantity.rank(cell))
+  @sources(page).filter(cell => @has_arrow_from(cell)).map(cell => Quantity.rank(cell))
 }

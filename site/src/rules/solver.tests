@@ -1,5 +1,6 @@
 import random
-import ./drawing { large_sheet, overstepped, scribbled, small_sheet }
+import ./drawing { large_sheet, open_sheet_up_to, overstepped, scribbled, small_sheet }
+import ./editing { carried, resized }
 import ./helpers { dimension, rank, sheet_of, total }
 import ./model { Fate, Tally, agrees, fates_of, tally, unlimited }
 import ./range { Count }
@@ -132,7 +133,8 @@ fn expect_narrowest_ranges(sheet: Sheet) {
     }
   }
 
-  for quantity, low in least {
+  for quantity in sheet.shape.quantities() {
+    low = least[quantity]
     high = if open_above.has(quantity) { none } else { Count.of(most[quantity]) }
     expect (quantity, solution.range(quantity)) == (quantity, Range { low, high })
   }
@@ -213,4 +215,34 @@ test "the largest sheet is solved" {
   }
 
   expect solve(sheet).range(total(0)).text() == "7"
+}
+
+test "with an open edge, ranges are as narrow as they can be, and there's no needless blame" {
+  set_time_limit(120s)
+  seed = each(0..600)
+  sheet = open_sheet_up_to(seed, if seed < 30 { 12 } else { 5 })
+  expect_narrowest_ranges(sheet)
+  solution = solve(overstepped(seed, sheet) else return)
+  expect solution.is_contradiction()
+  expect_no_needless_blame(solution)
+}
+
+test "an open edge gives the same answers as blank cells that go on" {
+  set_time_limit(120s)
+  seed = each(0..200)
+  drawn = open_sheet_up_to(seed, 4)
+  sheet = if seed % 2 == 0 { drawn } else { scribbled(seed, drawn) }
+  shape = sheet.shape
+  padded = Shape {
+    columns: shape.columns + (if shape.is_right_open { 5 } else { 0 }),
+    rows: shape.rows + (if shape.is_top_open { 5 } else { 0 }),
+    first_page: shape.first_page,
+  }
+
+  (solution, wanted) = (solve(sheet), solve(resized(sheet, padded)))
+  expect solution.is_contradiction() == wanted.is_contradiction()
+  for quantity in shape.quantities() {
+    place = carried(quantity, shape, padded) else panic("it has no place")
+    expect (quantity, solution.range(quantity)) == (quantity, wanted.range(place))
+  }
 }

@@ -1,9 +1,20 @@
 // The sums that are shown under a page. One that isn't known is none.
 import ./euler
-import ./sequence { Values, diagonal_sum, final_page, top_degree, value }
-import ./shape { Cell }
+import ./sequence { Values, diagonal_sum, final_page, goes_beyond, surviving, top_degree, value }
+import ./shape { Cell, Shape }
 import ./sheet { Sheet }
 import ./solver { Solution }
+
+// Before E∞, a diagonal that crosses an open edge has no sum.
+spec fn is_sum(shape: Shape, values: Values, page: Int, n: Int, sum: Int) -> Bool {
+  require 0 <= page <= final_page(shape) and 0 <= n <= top_degree(shape)
+
+  if goes_beyond(shape, n) {
+    page == final_page(shape) and sum == surviving(shape, values, n)
+  } else {
+    sum == diagonal_sum(shape, values, page, n, shape.columns)
+  }
+}
 
 // Each diagonal of the page has a place in `sums`, and a number there is true of every sequence
 // that agrees with the entries.
@@ -14,7 +25,7 @@ spec fn are_forced(sheet: Sheet, page: Int, sums: [Int?]) -> Bool {
     and (every values: Values {
       if sheet.allows(values) {
         every n in 0..sums.size {
-          if sums[n] is some(sum) { sum == diagonal_sum(shape, values, page, n, shape.columns) }
+          if sums[n] is some(sum) { is_sum(shape, values, page, n, sum) }
         }
       }
     })
@@ -38,7 +49,9 @@ pub fn diagonal_sums(solution: Solution, page: Int) -> List<Int?> {
   // The last page's diagonals are the totals, which can be settled while their cells are open.
   if page == shape.last_page() and not solution.is_contradiction() { return final_totals(solution) }
 
-  List.filled_by(shape.diagonal_count(), n => settled_sum(solution, shape.diagonal(page, n)))
+  List.filled_by(shape.diagonal_count(), n => {
+    if shape.crosses_edge(n) { none } else { settled_sum(solution, shape.diagonal(page, n)) }
+  })
 }
 
 fn settled_sum(solution: Solution, cells: [Cell]) -> Int? {
@@ -75,7 +88,8 @@ pub fn alternating_sum(diagonals: [Int?]) -> Int? {
   sum
 }
 
-// Unless there's a contradiction, every completed page shows the same alternating sum.
+// Unless there's a contradiction or an open edge, every completed page shows the same alternating
+// sum.
 pub proof fn completed_pages_agree(
   solution: Solution,
   page: Int,
@@ -83,7 +97,7 @@ pub proof fn completed_pages_agree(
   other_page: Int,
   others: [Int?],
 ) {
-  require solution.ledger.clash is none
+  require solution.ledger.clash is none and not solution.sheet.shape.has_open_edge()
   require are_forced(solution.sheet, page, sums) and not sums.has(none)
   require are_forced(solution.sheet, other_page, others) and not others.has(none)
   claim signed_sum(sums, sums.size) == signed_sum(others, others.size)
@@ -107,7 +121,7 @@ pub proof fn completed_pages_agree(
 
 proof fn sums_are_the_sequence(sheet: Sheet, values: Values, page: Int, sums: [Int?], count: Int) {
   require sheet.allows(values) and are_forced(sheet, page, sums) and not sums.has(none)
-  require 0 <= count <= sums.size
+  require 0 <= count <= sums.size and not sheet.shape.has_open_edge()
   claim signed_sum(sums, count) == euler.alternating_sum(sheet.shape, values, page, count)
 
   if count > 0 { sums_are_the_sequence(sheet, values, page, sums, count - 1) }

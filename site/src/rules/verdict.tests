@@ -1,4 +1,4 @@
-import ./drawing { large_sheet }
+import ./drawing { large_sheet, open_sheet_up_to }
 import ./helpers { dimension, drawn_sheet, total }
 import ./range { Range, max_count }
 import ./shape { Shape }
@@ -10,7 +10,9 @@ import ./solver { solve }
 fn holds_without_arrows(sheet: Sheet) -> Bool {
   shape = sheet.shape
   for n in 0..shape.diagonal_count() {
-    var least = 0, most = 0
+    is_endless =
+      (shape.is_right_open and n >= shape.columns) or (shape.is_top_open and n >= shape.rows)
+    var least = 0, most = if is_endless { max_count } else { 0 }
     for cell in shape.diagonal(shape.first_page, n) {
       var low = 0, high = max_count
       for page in shape.first_page..=shape.last_page() {
@@ -81,4 +83,14 @@ test "on the largest sheet, a total that's one short is named with its whole dia
   sheet.entries[total(11)] = Range.exactly(12 * 800 - 1)
   expect judge(solve(sheet))
     == :some_must_act(List.filled_by(12, p => dimension(0, p, 11 - p)) + [total(11)])
+}
+
+test "the verdict is the plain model's when arrows can cross an edge" {
+  set_time_limit(120s)
+  var times_named = 0
+  for seed in 0..600 {
+    if checked_verdict(open_sheet_up_to(seed, 4)) is :some_must_act(_) { times_named += 1 }
+  }
+
+  expect times_named >= 20
 }

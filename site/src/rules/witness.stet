@@ -1,5 +1,5 @@
 // Checks a proposed spectral sequence against a sheet, so that the search needn't be trusted.
-import ./sequence { Values, diagonal_sum, turns_rightly, value }
+import ./sequence { Values, surviving, turns_rightly, value }
 import ./shape { Cell, Quantity, Shape }
 import ./sheet { Sheet }
 
@@ -62,9 +62,7 @@ fn turns(shape: Shape, values: Values, cell: Cell) -> Bool {
 
 fn every_diagonal_adds_up(shape: Shape, values: Values) -> Bool {
   claim if result {
-    every n in 0..shape.diagonal_count() {
-      value(values, :total(n)) == diagonal_sum(shape, values, shape.last_page(), n, shape.columns)
-    }
+    every n in 0..shape.diagonal_count() { value(values, :total(n)) == surviving(shape, values, n) }
   }
 
   for n in 0..shape.diagonal_count() {
@@ -76,7 +74,7 @@ fn every_diagonal_adds_up(shape: Shape, values: Values) -> Bool {
 
 fn survivors(shape: Shape, values: Values, n: Int) -> Int {
   require 0 <= n < shape.diagonal_count()
-  claim result == diagonal_sum(shape, values, shape.last_page(), n, shape.columns)
+  claim result == surviving(shape, values, n)
 
   var sum = 0
   for p in 0..shape.columns {
@@ -84,5 +82,5 @@ fn survivors(shape: Shape, values: Values, n: Int) -> Int {
     if shape.has_cell(cell) { sum += read_value(values, :dimension(cell)) }
   }
 
-  sum
+  if shape.crosses_edge(n) { sum + read_value(values, :beyond(n)) } else { sum }
 }

@@ -22,6 +22,7 @@ fn shifted(quantity: Quantity, right: Int, up: Int) -> Quantity {
     :dimension(cell) => :dimension(Cell { ..cell, p: cell.p + right, q: cell.q + up })
     :rank(cell) => :rank(Cell { ..cell, p: cell.p + right, q: cell.q + up })
     :total(n) => :total(n + right)
+    :beyond(n) => :beyond(n + right)
   }
 }
 

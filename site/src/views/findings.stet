@@ -79,6 +79,7 @@ fn description(quantity: Quantity) -> Text {
       "The dimension of {wording.place(cell)} on page {wording.page_name(desk.shape, cell.page)}."
     :rank(cell) => "The rank of the arrow from {wording.place(cell)} to {wording.place(cell.target())} on page {cell.page}."
     :total(n) => "The total that survives on the diagonal p + q = {n}."
+    :beyond(n) => "What survives beyond the edge on the diagonal p + q = {n}."
   }
 }
 

@@ -21,6 +21,9 @@ view Symbol(quantity: Quantity) {
       <span class="scripts"><sub>"{cell.page}"</sub><sup>"{cell.p},{cell.q}"</sup></span>
     }
     :total(n) => { <i>"H"</i><sup>"{n}"</sup> }
+    :beyond(n) => {
+      <i>"H"</i><span class="scripts"><sub>"beyond"</sub><sup>"{n}"</sup></span>
+    }
   }
 }
 
