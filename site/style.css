@@ -54,6 +54,8 @@ main { display: grid; grid-template-columns: minmax(0, 1fr) 24rem; gap: 1.25rem;
 .board .cell, .board .rank { position: absolute; display: flex; translate: -50% -50% }
 .square { fill: transparent; stroke: var(--rule); transition: fill .15s }
 .square.lit { fill: var(--lit) }
+.open-edge rect { fill: var(--desk); opacity: .6 }
+.open-edge path { stroke: var(--pencil); stroke-width: 1.5; stroke-dasharray: 3 6 }
 .axis { fill: none; stroke: var(--pencil); stroke-width: 1.5 }
 .arrow { fill: none; stroke: var(--pencil); stroke-width: 1.4; stroke-linecap: round; stroke-linejoin: round }
 .arrow.positive { stroke: var(--forced); stroke-width: 2.6 }
@@ -95,6 +97,7 @@ main { display: grid; grid-template-columns: minmax(0, 1fr) 24rem; gap: 1.25rem;
 .legend { display: flex; flex-wrap: wrap; justify-content: center; gap: .4rem 1.2rem; margin: .75rem 0 0; padding: .75rem 0 0; border-top: 1px solid var(--rule); color: var(--pencil); font-size: .8rem }
 .legend li { display: flex; gap: .4rem; align-items: center; margin: 0 }
 .legend li .field { width: 2rem; height: 1.4rem; font-size: .9rem; line-height: 1.3rem }
+.swatch { width: 1.25rem; height: 1rem; border-left: 1px dashed var(--pencil); background: var(--desk) }
 .stroke { width: 1.75rem; border-top: 2px dotted var(--pencil) }
 .stroke.positive { border-top: 3px solid var(--forced) }
 .stroke.undecided { border-top: 2px dashed var(--open) }
@@ -135,4 +138,6 @@ main { display: grid; grid-template-columns: minmax(0, 1fr) 24rem; gap: 1.25rem;
 .sheet-bar .title { flex: 1 1 16rem; width: auto; padding-inline: .3rem; border-color: transparent; box-shadow: none; background: none; font: 1.35rem var(--serif) }
 .sheet-bar .title:hover { border-color: var(--rule) }
 .stepper { color: var(--pencil); font-size: .85rem }
+.switches { display: flex; flex: 1 0 100%; flex-wrap: wrap; gap: .25rem 1.25rem; padding-inline: .3rem }
+.switches label { margin: 0; font-size: .85rem; font-weight: 400 }
 .listed-sheet { display: grid; padding-block: .2rem; text-align: left; white-space: normal }

@@ -7,6 +7,7 @@ import ./views/findings { Findings }
 import ./views/stack { Stack }
 import ./views/toolbar { SheetBar, Toolbar }
 import ./views/totals { Totals }
+import ./wording
 
 // A field is kept when it's left, but closing or hiding the page doesn't count as leaving it.
 fn keep_typing_on_exit() {
@@ -59,6 +60,9 @@ view Legend() {
     <li><span class="stroke positive"></span>"must act"</li>
     <li><span class="stroke undecided"></span>"may act"</li>
     <li><span class="stroke zero"></span>"can't act"</li>
-    <li>"Everything outside the grid is 0."</li>
+    <li>
+      if desk.shape.has_open_edge() { <span class="swatch"></span> }
+      {wording.outside(desk.shape)}
+    </li>
   </ul>
 }

@@ -6,7 +6,7 @@ import ./rules/editing { carried }
 import ./rules/examples { Example }
 import ./rules/replaced { is_worth_keeping, set_aside }
 import ./rules/saving { could_be_typed, read_sheet, read_sheets }
-import ./rules/shape { Cell, Quantity, Shape, max_side }
+import ./rules/shape { Cell, Quantity, Shape, max_page }
 import ./rules/sheet { Sheet }
 import ./rules/solver { solve }
 import ./rules/typing { max_entry, read_range }
@@ -50,7 +50,7 @@ pub live selected: Quantity? = if @chosen is some((quantity, grid))
 }
 
 pub fn turn_to(number: Int) {
-  @chosen_page = if number == @shape.last_page() { max_side } else { number }
+  @chosen_page = if number == @shape.last_page() { max_page } else { number }
 }
 
 pub fn select(quantity: Quantity) {
@@ -121,7 +121,7 @@ pub fn is_empty(cell: Cell) -> Bool {
 
 // The arrows worth drawing on a page, by the cells that they leave.
 pub fn arrows_on(number: Int) -> List<Cell> {
-  @shape.cells(number).filter(cell => {
+  @shape.sources(number).filter(cell => {
     is_wanted = @sheet.entries.has(:rank(cell)) or @selected == Quantity.rank(cell)
     @shape.has_arrow_from(cell) and (is_wanted or not (is_empty(cell) or is_empty(cell.target())))
   })

@@ -19,6 +19,16 @@ pub fn name(shape: Shape, quantity: Quantity) -> Text {
   }
 }
 
+// What's assumed outside the grid.
+pub fn outside(shape: Shape) -> Str {
+  match (shape.is_right_open, shape.is_top_open) {
+    (false, false) => "Everything outside the grid is 0."
+    (true, false) => "The right edge is open. Everything above the grid is 0."
+    (false, true) => "The top edge is open. Everything right of the grid is 0."
+    (true, true) => "The top and right edges are open."
+  }
+}
+
 // What follows a name to state its range, such as "= 2" or "≤ 3".
 pub fn relation(range: Range) -> Text {
   if range.only() is some(only) { return "= {only}" }

@@ -15,14 +15,18 @@ const narrowest_column = 4.25
 
 type Point { x: F64, y: F64 }
 
-live width = margin + step_x * F64(desk.shape.columns)
-live height = margin + step_y * F64(desk.shape.rows)
+// The drawing goes on past an open edge, far enough to have the middle of each arrow that crosses.
+live reach = if desk.page == desk.shape.last_page() { 1 } else { max(desk.page, 1) }
+live right_band = if desk.shape.is_right_open { step_x * (F64(@reach) / 2.0 + 0.25) } else { 0.0 }
+live top_band = if desk.shape.is_top_open { step_y * F64(max(@reach - 1, 1)) / 2.0 } else { 0.0 }
+
+live right_edge = margin + step_x * F64(desk.shape.columns)
+live bottom_edge = @top_band + step_y * F64(desk.shape.rows)
+live width = @right_edge + @right_band
+live height = @bottom_edge + margin
 
 fn center(cell: Cell) -> Point {
-  Point {
-    x: margin + step_x * (F64(cell.p) + 0.5),
-    y: step_y * (F64(desk.shape.rows - cell.q) - 0.5),
-  }
+  Point { x: margin + step_x * (F64(cell.p) + 0.5), y: @bottom_edge - step_y * (F64(cell.q) + 0.5) }
 }
 
 // The point that's a fraction of the way along the arrow from a cell.
@@ -36,6 +40,14 @@ fn covered(cell: Cell) -> F64 {
   across = step_x * F64(cell.page) / box_reach_x
   down = step_y * F64((cell.page - 1).abs()) / box_reach_y
   1.0 / max(across, down)
+}
+
+// The fractions of an arrow between which it's drawn. One that crosses an edge may be cut short.
+fn drawn_span(cell: Cell) -> (F64, F64) {
+  (from, to) = (center(cell), center(cell.target()))
+  start = if from.y < 0.0 { -from.y / (to.y - from.y) } else { 0.0 }
+  end = if to.x > @width { (@width - 4.0 - from.x) / (to.x - from.x) } else { 1.0 }
+  (max(start, covered(cell)), min(end, 1.0 - covered(cell)))
 }
 
 // The width in rem that a column needs, if no field is to cover another's text. An odd page's
@@ -65,6 +77,7 @@ pub view Board() {
     >
       <svg viewBox="0 0 {@width} {@height}" aria-hidden="true">
         for cell in @cells key (cell.p, cell.q) { <Square cell={cell}/> }
+        <OpenEdges/>
         <Axes/>
         for cell in @arrows key (cell.page, cell.p, cell.q) { <Arrow cell={cell}/> }
       </svg>
@@ -96,8 +109,30 @@ view Square(cell: Cell) {
   />
 }
 
+view OpenEdges() {
+  if desk.shape.is_top_open {
+    <g class="open-edge top">
+      <rect x="{margin}" y="0" width="{@width - margin}" height="{@top_band}"/>
+      <path d="M {margin} {@top_band} H {@right_edge}"/>
+      <text x="18" y="{@top_band - 10.0}">"⋮"</text>
+    </g>
+  }
+  if desk.shape.is_right_open {
+    <g class="open-edge right">
+      <rect
+        x="{@right_edge}"
+        y="{@top_band}"
+        width="{@right_band}"
+        height="{@bottom_edge - @top_band}"
+      />
+      <path d="M {@right_edge} {@top_band} V {@bottom_edge}"/>
+      <text x="{@right_edge + 24.0}" y="{@height - 16.0}">"⋯"</text>
+    </g>
+  }
+}
+
 view Axes() {
-  <path class="axis" d="M {margin} 0 V {@height - margin} H {@width}"/>
+  <path class="axis" d="M {margin} 0 V {@bottom_edge} H {@width}"/>
   for p in 0..desk.shape.columns {
     <text x="{center(Cell { page: 0, p, q: 0 }).x}" y="{@height - 16.0}">"{p}"</text>
   }
@@ -109,8 +144,8 @@ view Axes() {
 }
 
 view Arrow(cell: Cell) {
-  live from = along(cell, covered(cell))
-  live to = along(cell, 1.0 - covered(cell))
+  live from = along(cell, drawn_span(cell).0)
+  live to = along(cell, drawn_span(cell).1)
   live degrees = (@to.y - @from.y).atan2(@to.x - @from.x).to_degrees()
 
   <g class="arrow {standing(desk.solution.range(:rank(cell))).name}">

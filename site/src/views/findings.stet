@@ -83,6 +83,15 @@ fn description(quantity: Quantity) -> Text {
   }
 }
 
+fn edge_note(quantity: Quantity) -> Str {
+  match quantity {
+    :rank(cell) if not desk.shape.has_cell(cell) => " It comes in over an open edge."
+    :rank(cell) if not desk.shape.has_cell(cell.target()) => " It runs off an open edge."
+    :total(n) if desk.shape.crosses_edge(n) => " That includes what's beyond the edge."
+    else => ""
+  }
+}
+
 view Why(quantity: Quantity) {
   live range = desk.solution.range(quantity)
   live chain = explain(desk.solution.ledger, quantity)
@@ -92,6 +101,7 @@ view Why(quantity: Quantity) {
     <h2><Statement quantity={quantity} range={@range}/></h2>
     <p class="description">
       {description(quantity)}
+      {edge_note(quantity)}
       if @typed is some(text) { " You typed {text}." }
       if @range.is_open() { " Nothing limits it yet." }
     </p>

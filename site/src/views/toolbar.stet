@@ -84,7 +84,26 @@ pub view SheetBar() {
       count={desk.shape.rows}
       on.resize={resize(Shape { ..desk.shape, rows: value })}
     />
+    <div class="switches">
+      <Switch
+        label="Goes on rightward"
+        is_on={desk.shape.is_right_open}
+        on.flip={resize(Shape { ..desk.shape, is_right_open: value })}
+      />
+      <Switch
+        label="Goes on upward"
+        is_on={desk.shape.is_top_open}
+        on.flip={resize(Shape { ..desk.shape, is_top_open: value })}
+      />
+    </div>
   </div>
+}
+
+view Switch(label: Str, is_on: Bool, on.flip: Bool) {
+  <label>
+    <input type="checkbox" role="switch" checked={is_on} on.change={on.flip(checked)}/>
+    {label}
+  </label>
 }
 
 view Stepper(noun: Str, count: Side, on.resize: Side) {

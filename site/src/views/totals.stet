@@ -10,6 +10,7 @@ fn figure(number: Int?) -> Text {
 
 pub view Totals() {
   live sums = diagonal_sums(desk.solution, desk.page)
+  live is_closed = not desk.shape.has_open_edge()
 
   <div class="totals" tabindex="0" role="group" aria-label="Totals">
     <table aria-label="Diagonals">
@@ -17,19 +18,27 @@ pub view Totals() {
         <tr>
           <th scope="row">"Diagonal " <i class="math">"p + q"</i></th>
           for n in 0..@sums.size { <th scope="col">"{n}"</th> }
-          <th scope="col" class="euler">"Alternating sum"</th>
+          if @is_closed { <th scope="col" class="euler">"Alternating sum"</th> }
         </tr>
       </thead>
       <tbody>
         <tr class="on-page">
           <th scope="row">"On page {wording.page_name(desk.shape, desk.page)}"</th>
-          for n, sum in @sums key n { <td class="sum">{figure(sum)}</td> }
-          <td class="euler">{figure(alternating_sum(@sums))}</td>
+          for n, sum in @sums key n {
+            if desk.shape.crosses_edge(n) and desk.page != desk.shape.last_page() {
+              <td class="sum muted" title="No sum, since it crosses an open edge">"—"</td>
+            } else {
+              <td class="sum">{figure(sum)}</td>
+            }
+          }
+          if @is_closed { <td class="euler">{figure(alternating_sum(@sums))}</td> }
         </tr>
         <tr class="surviving">
           <th scope="row">"Survives, " <i class="math">"Hⁿ"</i></th>
           for n in 0..@sums.size { <td><Field quantity={:total(n)}/></td> }
-          <td class="euler">{figure(alternating_sum(final_totals(desk.solution)))}</td>
+          if @is_closed {
+            <td class="euler">{figure(alternating_sum(final_totals(desk.solution)))}</td>
+          }
         </tr>
       </tbody>
     </table>
