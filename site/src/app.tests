@@ -870,3 +870,19 @@ test "each arrow that crosses an edge is drawn on the board, with a field that n
   expect (fields + arrows).all(box => is_inside(box, board))
   expect fields.all(box => fields.count(other => other.overlaps(box)) == 1)
 }
+
+fn row_height(shape: Shape, window_width: Int) -> F64 {
+  tab = open_sheet(Sheet { shape })
+  tab.resize(window_width, 800)
+  tab.bounding_box("E2(0,0)").y - tab.bounding_box("E2(0,1)").y
+}
+
+test "a tall grid's rows are as short as a wide one's" {
+  set_time_limit(120s)
+  window_width = each(390, 1280, 1920)
+  wide = row_height(Shape { columns: 12, rows: 2 }, window_width)
+  for tall in [Shape { columns: 4, rows: 7, is_top_open: true }, Shape { columns: 2, rows: 12 }] {
+    // A row still has room for a cell and a rank.
+    expect 50.0 < row_height(tall, window_width) <= wide + 0.5
+  }
+}

@@ -13,6 +13,9 @@ const box_reach_y = 24.0
 // The board scrolls once its columns would be narrower than this many rem.
 const narrowest_column = 4.25
 
+// A grid with this many rows is drawn at its smallest, as a wide one is, to keep it on the screen.
+const tall_rows = 7
+
 type Point { x: F64, y: F64 }
 
 // The drawing goes on past an open edge, far enough to have the middle of each arrow that crosses.
@@ -72,6 +75,7 @@ pub view Board() {
   <div class="board-scroller" tabindex="0" role="group" aria-label="Grid">
     <div
       class="board"
+      style.width="{if desk.shape.rows >= tall_rows { 0 } else { 100 }}%"
       style.min-width="{@width / step_x * column_room(desk.page)}rem"
       style.max-width="{@width * 1.1}px"
     >
