@@ -1,8 +1,11 @@
 // What's known about one whole number: the least and the most that it can be.
 import json { Json }
 
-// This is far above anything that a sheet's entries can force, and keeps sums from overflowing.
-pub const max_count = 1_000_000_000
+// A product can feed the next without end, so no bound above this is taken from one.
+pub const max_product = 1_000_000_000
+
+// This is far above anything that entries and products can force, and keeps sums from overflowing.
+pub const max_count = 1_000_000_000_000_000
 
 pub type Count = Int where 0 <= it <= max_count
 
@@ -62,6 +65,51 @@ pub fn Range.minus(self, other: Range) -> Range {
 
   low = if other.high is some(most) { max(@low - most, 0) } else { 0 }
   Range { low, high: if @high is some(high) { max(high - other.low, 0) } else { none } }
+}
+
+pub fn Range.times(self, other: Range) -> Range {
+  claim every a: Int {
+    every b: Int {
+      if @has(a) and other.has(b) { result.has(a * b) }
+    }
+  }
+
+  if @is_zero() or other.is_zero() { return Range.exactly(0) }
+  high = if (@high, other.high) is (some(a), some(b)) { product_of(a, b) } else { none }
+  Range { low: product_of(@low, other.low) else max_count, high }
+}
+
+fn product_of(a: Count, b: Count) -> Count? {
+  claim if result is some(product) { product == a * b } else { a * b > max_count }
+
+  Count.of(try a.checked_mul(b))
+}
+
+// The numbers that something in `factor` can multiply into this range. If no whole number will do,
+// this gives only a lower limit, with which the product is then too large.
+pub fn Range.divided_by(self, factor: Range) -> Range {
+  claim every a: Int {
+    every b: Int {
+      if a >= 0 and factor.has(b) and @has(a * b) { result.has(a) }
+    }
+  }
+
+  low = if factor.high is some(most) and most > 0 { @low.ceil_div(most) } else { min(@low, 1) }
+  if @high is some(high) and factor.low > 0 and high / factor.low >= low {
+    Range { low, high: high / factor.low }
+  } else {
+    Range { low }
+  }
+}
+
+// Forgets whatever this says about numbers over `max_product`.
+pub fn Range.capped(self) -> Range {
+  claim every number: Int {
+    if @has(number) { result.has(number) }
+  }
+
+  is_limited = @high is some(high) and high <= max_product
+  Range { low: min(@low, max_product), high: if is_limited { @high } else { none } }
 }
 
 pub fn Range.text(self) -> Text {
