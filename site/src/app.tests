@@ -441,7 +441,7 @@ fn said(shape: Shape, quantity: Quantity, range: Range) -> Text {
 // Each step is drawn with its reason and its conclusion. A term is left out only if it's 0, and is
 // then counted.
 fn expect_drawn(tab: BrowserTab, shape: Shape, chain: Chain) {
-  expect tab.texts(css(".reason")) == chain.links.map(link => wording.reason(shape, link.laws))
+  expect tab.texts(css(".reason")) == chain.links.map(link => wording.reason_for(shape, link.rule))
   expect tab.texts(css(".conclusion .sr-only"))
     == chain.links.filter_map(link => link.conclusion).map(it => said(shape, it.0, it.1))
 

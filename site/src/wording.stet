@@ -1,6 +1,7 @@
 // How quantities and ranges are put into words.
 import ./rules/law { Law, all_laws }
 import ./rules/range { Range }
+import ./rules/rule { Rule }
 import ./rules/shape { Cell, Quantity, Shape }
 
 pub fn page_name(shape: Shape, page: Int) -> Text {
@@ -40,8 +41,16 @@ pub fn relation(range: Range) -> Text {
   }
 }
 
+pub fn reason_for(shape: Shape, rule: Rule) -> Text {
+  match rule {
+    :sum(equation) => reason(shape, equation.laws)
+    :corner(cell) => "In a fibration, cell {place(cell)} is 1."
+    :product(cell) => "In a fibration, cell {place(cell)} is the base's {place(cell.in_base())} times the fibre's {place(cell.in_fibre())}."
+  }
+}
+
 // Says why the equation that these laws add up to is true.
-pub fn reason(shape: Shape, laws: [Law]) -> Text {
+fn reason(shape: Shape, laws: [Law]) -> Text {
   if laws is [:diagonal(n)] {
     reach = if shape.crosses_edge(n) { ", in the grid and beyond its edge," } else { "" }
     return "What survives on diagonal {n}{reach} adds up to its total."

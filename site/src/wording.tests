@@ -85,11 +85,12 @@ test "each step's sentence accounts for every term of its equation" {
     }
 
     for step in solve(sheet).ledger.steps {
-      expect is_accounted_for(step.equation)
-      if reason(sheet.shape, step.equation.laws).starts_with("Count") { counted_together += 1 }
+      :sum(equation) = step.rule else panic("only a fibration has products")
+      expect is_accounted_for(equation)
+      if reason(sheet.shape, equation.laws).starts_with("Count") { counted_together += 1 }
     }
 
-    if solve(overstepped(seed, sheet) else continue).ledger.clash is some(equation) {
+    if solve(overstepped(seed, sheet) else continue).ledger.clash is some(:sum(equation)) {
       expect is_accounted_for(equation)
     }
   }

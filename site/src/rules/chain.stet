@@ -1,9 +1,8 @@
 // Picks out of a ledger just the steps that one conclusion rests on.
-import ./equation { Equation }
-import ./law { Law }
-import ./ledger { Ledger, range_of_sum }
+import ./ledger { Ledger }
 import ./range { Range }
-import ./sequence { Values, is_sequence, value }
+import ./rule { Rule }
+import ./sequence { Values, is_product, is_sequence, value }
 import ./shape { Quantity }
 import ./sheet { Sheet }
 
@@ -17,12 +16,7 @@ pub data Term {
 }
 
 // One deduction. The link that ends a contradiction has no conclusion.
-pub data Link {
-  conclusion: (Quantity, Range)?,
-  laws: List<Law>,
-  left: List<Term>,
-  right: List<Term>,
-}
+pub data Link { conclusion: (Quantity, Range)?, rule: Rule, left: List<Term>, right: List<Term> }
 
 // `entries` are the typed values that the answer rests on.
 pub data Chain { entries: List<Quantity> = [], links: List<Link> = [] }
@@ -31,14 +25,25 @@ spec fn Term.is_true(self, sheet: Sheet) -> Bool {
   sheet.forces(@quantity, @range) and (not @is_typed or sheet.entries.has(@quantity))
 }
 
-// A link's equation holds in every sequence, and its ranges in each that agrees with the entries.
-spec fn Link.is_true(self, sheet: Sheet) -> Bool {
-  (every values: Values {
-    if is_sequence(sheet.shape, values) {
-      @left.sum(term => value(values, term.quantity))
+// A sum holds in every sequence, and a product in every fibration. Only a fibration has those.
+spec fn Link.balances(self, sheet: Sheet, values: Values) -> Bool {
+  if @rule is :sum(_) {
+    return not is_sequence(sheet.shape, values)
+      or @left.sum(term => value(values, term.quantity))
         == @right.sum(term => value(values, term.quantity))
-    }
-  })
+  }
+
+  if not (sheet.is_fibration and @left.size == 1) { return false }
+  if not is_product(sheet.shape, values) { return true }
+  whole = value(values, @left[0].quantity)
+  if @rule is :corner(_) { return @right.is_empty() and whole == 1 }
+  @right.size == 2
+    and whole == value(values, @right[0].quantity) * value(values, @right[1].quantity)
+}
+
+// A link's equation holds, and so do its ranges in each sequence that agrees with the entries.
+spec fn Link.is_true(self, sheet: Sheet) -> Bool {
+  (every values: Values { @balances(sheet, values) })
     and (every term in @left { term.is_true(sheet) })
     and (every term in @right { term.is_true(sheet) })
     and (if @conclusion is some((quantity, range)) { sheet.forces(quantity, range) })
@@ -72,15 +77,10 @@ spec fn Premise.is_founded(self, ledger: Ledger) -> Bool {
 }
 
 // A link whose premises are known, but haven't been numbered yet.
-type Draft {
-  at: Int,
-  conclusion: (Quantity, Range)?,
-  equation: Frozen<Equation>,
-  premises: List<Premise>,
-}
+type Draft { at: Int, conclusion: (Quantity, Range)?, rule: Rule, premises: List<Premise> }
 
 spec fn Draft.is_true(self, ledger: Ledger) -> Bool {
-  @equation.shape == ledger.sheet.shape
+  @rule.applies_to(ledger.sheet)
     and (every premise in @premises { premise.is_founded(ledger) })
     and (if @conclusion is some((quantity, range)) {
       0 <= @at < ledger.steps.size
@@ -102,15 +102,13 @@ pub fn explain(ledger: Ledger, quantity: Quantity) -> Chain {
 pub fn explain_clash(ledger: Ledger) -> Chain {
   claim result.is_true(ledger.sheet)
 
-  equation = ledger.clash else return Chain {}
-  sides = equation.sides
-  is_left_larger =
-    range_of_sum(ledger.ranges, sides.left).is_above(range_of_sum(ledger.ranges, sides.right))
+  rule = ledger.clash else return Chain {}
+  (left, right) = ledger.weigh(rule)
   at = ledger.steps.size
-  premises = premises_of(ledger, equation, if is_left_larger { :low } else { :high }, at)
+  premises = premises_of(ledger, rule, if left.is_above(right) { :low } else { :high }, at)
   numbered(
     ledger,
-    drafts_behind(ledger, premises) + [Draft { at, conclusion: none, equation, premises }],
+    drafts_behind(ledger, premises) + [Draft { at, conclusion: none, rule, premises }],
     [],
   )
 }
@@ -135,16 +133,28 @@ fn premise_for(ledger: Ledger, quantity: Quantity, end: End, before: Int) -> Pre
 }
 
 // An equation is always weighed with one side at its least, and the other at its most.
-fn premises_of(
-  ledger: Ledger,
-  equation: Frozen<Equation>,
-  left_end: End,
-  before: Int,
-) -> List<Premise> {
+fn premises_of(ledger: Ledger, rule: Rule, left_end: End, before: Int) -> List<Premise> {
   claim every premise in result { premise.is_founded(ledger) }
 
-  equation.sides.left.filter_map(term => premise_for(ledger, term, left_end, before))
-    + equation.sides.right.filter_map(term => premise_for(ledger, term, left_end.other(), before))
+  sides = rule.sides()
+  left = sides.left.filter_map(term => premise_for(ledger, term, left_end, before))
+  right = sides.right.filter_map(term => premise_for(ledger, term, left_end.other(), before))
+
+  // Zero times anything is zero, so the other factor needs no reason.
+  if rule is :product(_) and right.first_where(it => says_zero(ledger, it)) is some(zero) {
+    return left + [zero]
+  }
+
+  left + right
+}
+
+fn says_zero(ledger: Ledger, premise: Premise) -> Bool {
+  range = match premise.origin {
+    :typed => ledger.sheet.entries[premise.quantity]
+    :step(at) => ledger.steps[at].found
+  }
+
+  range.is_zero()
 }
 
 // Works back through the ledger, keeping each step that a later one that's kept has asked for.
@@ -156,7 +166,7 @@ fn drafts_behind(ledger: Ledger, goals: [Premise]) -> List<Draft> {
     asked = End.all.filter(end => wanted.has((Origin.step(at), end)))
     if asked.is_empty() { continue }
 
-    is_on_left = step.equation.sides.left.has(step.target)
+    is_on_left = step.rule.sides().left.has(step.target)
     var range = Range {}, premises = List<Premise>()
     for end in End.all {
       if end.of(step.found).is_open() or not (asked.has(end) or step.found.only() is not none) {
@@ -165,13 +175,13 @@ fn drafts_behind(ledger: Ledger, goals: [Premise]) -> List<Draft> {
 
       range = range.within(end.of(step.found))
       premises.append(
-        premises_of(ledger, step.equation, if is_on_left { end.other() } else { end }, at)
+        premises_of(ledger, step.rule, if is_on_left { end.other() } else { end }, at)
       )
     }
 
     premises.retain(premise => premise.quantity != step.target)
     for premise in premises { wanted.add((premise.origin, premise.end)) }
-    drafts.push(Draft { at, conclusion: (step.target, range), equation: step.equation, premises })
+    drafts.push(Draft { at, conclusion: (step.target, range), rule: step.rule, premises })
   }
 
   drafts.reversed()
@@ -204,13 +214,14 @@ fn link_from(ledger: Ledger, drafts: [Draft], draft: Draft) -> Link {
   proved require draft.is_true(ledger) and (every it in drafts { it.is_true(ledger) })
   claim result.is_true(ledger.sheet)
 
-  sides = draft.equation.sides
+  sides = draft.rule.sides()
   left = sides.left.map(quantity => term_in(ledger, drafts, draft, quantity))
   right = sides.right.map(quantity => term_in(ledger, drafts, draft, quantity))
 
   // A whole reads best before its parts.
-  (short, long) = if left.size <= right.size { (left, right) } else { (right, left) }
-  Link { conclusion: draft.conclusion, laws: draft.equation.laws, left: short, right: long }
+  is_backward = draft.rule is :sum(_) and left.size > right.size
+  (whole, parts) = if is_backward { (right, left) } else { (left, right) }
+  Link { conclusion: draft.conclusion, rule: draft.rule, left: whole, right: parts }
 }
 
 fn term_in(ledger: Ledger, drafts: [Draft], draft: Draft, quantity: Quantity) -> Term {

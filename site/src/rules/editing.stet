@@ -19,6 +19,7 @@ spec fn former_name(place: Quantity, from: Shape, to: Shape) -> Quantity? {
 // Entries on E∞ stay on E∞, and those that the new grid has no place for are dropped.
 pub fn resized(sheet: Sheet, shape: Shape) -> Sheet {
   claim result.shape == shape and result.title == sheet.title
+  claim result.is_fibration == sheet.is_fibration
   claim every quantity, _ in result.entries { shape.has(quantity) }
 
   // Each place on the new grid holds just what it held on the old one.
@@ -35,7 +36,7 @@ pub fn resized(sheet: Sheet, shape: Shape) -> Sheet {
   // Making the grid larger, or opening an edge, loses nothing.
   claim if is_enlarged(sheet, shape) { result.entries.size == sheet.entries.size }
 
-  var moved = Sheet { title: sheet.title, shape }
+  var moved = Sheet { ..sheet, shape, entries: Map() }
   for quantity, range in sheet.entries {
     invariant every place: Quantity {
       moved.entries.get(place)
@@ -133,6 +134,7 @@ fn is_blank(solution: Solution, quantity: Quantity) -> Bool {
 
 pub fn with_zeros(take sheet: Sheet, quantities: [Quantity]) -> Sheet {
   claim result.shape == old sheet.shape and result.title == old sheet.title
+  claim result.is_fibration == old sheet.is_fibration
   claim every quantity: Quantity {
     result.entries.get(quantity)
       == (if quantities.has(quantity) {

@@ -1,32 +1,32 @@
 // The ranges that have been deduced from a sheet, and the steps that led to them.
-import ./equation { Equation }
 import ./law { sum_of }
 import ./range { Range }
+import ./rule { Rule }
 import ./sequence { Values, value }
-import ./shape { Quantity }
+import ./shape { Cell, Quantity }
 import ./sheet { Ranges, Sheet, are_within, range_in }
 
-// One equation narrowed `target` from `before`. By itself, the equation allowed `found`.
-pub data Step { target: Quantity, before: Range, found: Range, equation: Frozen<Equation> }
+// One rule narrowed `target` from `before`. By itself, the rule allowed `found`.
+pub data Step { target: Quantity, before: Range, found: Range, rule: Rule }
 
 pub fn Step.after(self) -> Range { @before.within(@found) }
 
-// `clash` is an equation whose two sides can't meet.
+// `clash` is a rule whose two sides can't meet.
 pub type Ledger {
   pub readonly sheet: Sheet,
   pub readonly ranges: Ranges,
   pub readonly steps: List<Step> = [],
-  pub readonly clash: Frozen<Equation>? = none,
+  pub readonly clash: Rule? = none,
 }
   // No range rules out a spectral sequence that agrees with the entries.
   claim every values: Values {
     if @sheet.allows(values) { are_within(@ranges, values) and @clash is none }
   }
-  // Each step is by an equation of this grid, and what it found is true.
+  // Each step is by a rule of this sheet, and what it found is true.
   claim every step in @steps {
-    step.equation.shape == @sheet.shape and @sheet.forces(step.target, step.found)
+    step.rule.applies_to(@sheet) and @sheet.forces(step.target, step.found)
   }
-  claim if @clash is some(equation) { equation.shape == @sheet.shape }
+  claim if @clash is some(rule) { rule.applies_to(@sheet) }
   // No range goes outside what was typed.
   claim every quantity, typed in @sheet.entries {
     every number: Int {
@@ -42,26 +42,67 @@ pub fn Ledger.new(sheet: Sheet) -> Ledger {
 
 pub fn Ledger.range(self, quantity: Quantity) -> Range { range_in(@ranges, quantity) }
 
-// Narrows each of an equation's terms by what's known of the others.
-pub fn Ledger.apply(edit self, equation: Frozen<Equation>) {
-  require equation.shape == @sheet.shape
+// Narrows each of a rule's terms by what's known of the others.
+pub fn Ledger.apply(edit self, rule: Rule) {
+  require rule.applies_to(@sheet)
+  claim identical(@sheet, old @sheet)
+
+  @check(rule)
+  if @clash is not none { return }
+  match rule {
+    :sum(equation) => {
+      sides = equation.sides
+      @share_out(range_of_sum(@ranges, sides.right), sides.left, rule)
+      @share_out(range_of_sum(@ranges, sides.left), sides.right, rule)
+    }
+    :corner(cell) => @narrow(:dimension(cell), Range.exactly(1), rule)
+    :product(cell) => {
+      @narrow(:dimension(cell), range_of_product(@ranges, cell).capped(), rule)
+      @divide(cell, cell.in_base(), cell.in_fibre())
+      @divide(cell, cell.in_fibre(), cell.in_base())
+    }
+  }
+}
+
+fn Ledger.check(edit self, rule: Rule) {
+  proved require rule.applies_to(@sheet)
   claim identical(@sheet, old @sheet)
 
   if @clash is not none { return }
-  sides = equation.sides
-  (left, right) = (range_of_sum(@ranges, sides.left), range_of_sum(@ranges, sides.right))
-  if left.is_above(right) or right.is_above(left) {
-    @clash = equation
-    return
+  (left, right) = @weigh(rule)
+  if left.is_above(right) or right.is_above(left) { @clash = rule }
+}
+
+// What each side of a rule can come to.
+pub fn Ledger.weigh(self, rule: Rule) -> (Range, Range) {
+  claim every values: Values {
+    if rule.applies_to(@sheet) and @sheet.allows(values) {
+      any number: Int { result.0.has(number) and result.1.has(number) }
+    }
   }
 
-  @share_out(right, sides.left, equation)
-  @share_out(range_of_sum(@ranges, sides.left), sides.right, equation)
+  match rule {
+    :sum(equation) =>
+      (range_of_sum(@ranges, equation.sides.left), range_of_sum(@ranges, equation.sides.right))
+    :corner(cell) => (@range(:dimension(cell)), Range.exactly(1))
+    :product(cell) => (@range(:dimension(cell)), range_of_product(@ranges, cell))
+  }
+}
+
+fn Ledger.narrow(edit self, target: Quantity, found: Range, rule: Rule) {
+  proved require rule.applies_to(@sheet) and @sheet.forces(target, found)
+  claim identical(@sheet, old @sheet)
+
+  before = @range(target)
+  after = before.within(found)
+  if after == before { return }
+  @ranges[target] = after
+  @steps.push(Step { target, before, found, rule })
 }
 
 // Narrows terms that are known to add up to something in `whole`.
-fn Ledger.share_out(edit self, whole: Range, terms: [Quantity], equation: Frozen<Equation>) {
-  proved require equation.shape == @sheet.shape
+fn Ledger.share_out(edit self, whole: Range, terms: [Quantity], rule: Rule) {
+  proved require rule.applies_to(@sheet)
   proved require every values: Values {
     if @sheet.allows(values) { whole.has(sum_of(values, terms)) }
   }
@@ -69,14 +110,34 @@ fn Ledger.share_out(edit self, whole: Range, terms: [Quantity], equation: Frozen
   claim identical(@sheet, old @sheet)
 
   for at, target in terms {
-    before = @range(target)
-    if before.only() is not none { continue }
-    found = whole.minus(range_of_others(@ranges, terms, at))
-    after = before.within(found)
-    if after == before { continue }
-    @ranges[target] = after
-    @steps.push(Step { target, before, found, equation })
+    if @range(target).only() is not none { continue }
+    @narrow(target, whole.minus(range_of_others(@ranges, terms, at)), rule)
   }
+}
+
+// Narrows one factor of a cell by the other. If no whole number is left for it, that's a clash.
+fn Ledger.divide(edit self, cell: Cell, factor: Cell, other: Cell) {
+  proved require Rule.product(cell).applies_to(@sheet)
+  proved require (factor, other) == (cell.in_base(), cell.in_fibre())
+    or (factor, other) == (cell.in_fibre(), cell.in_base())
+  claim identical(@sheet, old @sheet)
+
+  if @clash is not none { return }
+  found = @range(:dimension(cell)).divided_by(@range(:dimension(other)))
+  @narrow(:dimension(factor), found.capped(), :product(cell))
+  @check(:product(cell))
+}
+
+fn range_of_product(ranges: Ranges, cell: Cell) -> Range {
+  claim every values: Values {
+    if are_within(ranges, values) {
+      result.has(
+        value(values, :dimension(cell.in_base())) * value(values, :dimension(cell.in_fibre()))
+      )
+    }
+  }
+
+  range_in(ranges, :dimension(cell.in_base())).times(range_in(ranges, :dimension(cell.in_fibre())))
 }
 
 fn range_of_others(ranges: Ranges, terms: [Quantity], at: Size) -> Range {
@@ -88,7 +149,7 @@ fn range_of_others(ranges: Ranges, terms: [Quantity], at: Size) -> Range {
   range_of_sum(ranges, terms[..at]).plus(range_of_sum(ranges, terms[at + 1..]))
 }
 
-pub fn range_of_sum(ranges: Ranges, terms: [Quantity]) -> Range {
+fn range_of_sum(ranges: Ranges, terms: [Quantity]) -> Range {
   claim every values: Values {
     if are_within(ranges, values) { result.has(sum_of(values, terms)) }
   }

@@ -124,6 +124,21 @@ pub spec fn is_sequence(shape: Shape, values: Values) -> Bool {
     })
 }
 
+pub spec fn at_start(shape: Shape, values: Values, p: Int, q: Int) -> Int {
+  value(values, :dimension(Cell { page: shape.first_page, p, q }))
+}
+
+// The grid's first page is its bottom row times its left column, and has 1 in the corner.
+pub spec fn is_product(shape: Shape, values: Values) -> Bool {
+  at_start(shape, values, 0, 0) == 1
+    and (every p in 0..shape.columns {
+      every q in 0..shape.rows {
+        at_start(shape, values, p, q)
+          == at_start(shape, values, p, 0) * at_start(shape, values, 0, q)
+      }
+    })
+}
+
 // No arrow acts, on any page.
 pub spec fn degenerates(shape: Shape, values: Values) -> Bool {
   every cell: Cell { rank_out(shape, values, cell) == 0 }

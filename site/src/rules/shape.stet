@@ -56,6 +56,13 @@ pub fn Cell.source(self) -> Cell {
 
 pub fn Cell.on_page(self, page: Int) -> Cell { Cell { ..self, page } }
 
+// In a fibration, a cell of the first page is the product of these two.
+pub fn Cell.in_base(self) -> Cell { Cell { ..self, q: 0 } }
+
+pub fn Cell.in_fibre(self) -> Cell { Cell { ..self, p: 0 } }
+
+pub fn Cell.is_on_axis(self) -> Bool { @p == 0 or @q == 0 }
+
 // The page E∞, by which every arrow is too long to have an end in the grid.
 pub fn Shape.last_page(self) -> Int {
   claim result == final_page(self)

@@ -1,21 +1,29 @@
 // A sheet is all that its author has typed. Nothing that's deduced is ever stored in it.
 import json { Json }
 import ./range { Range }
-import ./sequence { Values, is_sequence, value }
+import ./sequence { Values, is_product, is_sequence, value }
 import ./shape { Quantity, Shape }
 
 pub type Ranges = Map<Quantity, Range>
 
-pub data Sheet { title: Text = "", shape: Shape, entries: Ranges = Map() }
+pub data Sheet {
+  title: Text = "",
+  shape: Shape,
+  entries: Ranges = Map(),
+  is_fibration: Bool = false,
+}
+
 Sheet is Json
 
 pub spec fn are_within(ranges: Ranges, values: Values) -> Bool {
   every quantity, range in ranges { range.has(value(values, quantity)) }
 }
 
-// Whether these values are a spectral sequence that agrees with every entry.
+// Whether these values are a spectral sequence that agrees with every entry and switch.
 pub spec fn Sheet.allows(self, values: Values) -> Bool {
-  is_sequence(@shape, values) and are_within(@entries, values)
+  is_sequence(@shape, values)
+    and are_within(@entries, values)
+    and (if @is_fibration { is_product(@shape, values) })
 }
 
 // Whether the quantity is in this range in every sequence that agrees with the entries.
@@ -37,7 +45,7 @@ pub fn range_in(ranges: Ranges, quantity: Quantity) -> Range {
 
 // The same sheet with just these of its entries.
 pub fn Sheet.keeping(self, kept: [Quantity]) -> Sheet {
-  claim result.shape == @shape
+  claim result.shape == @shape and result.is_fibration == @is_fibration
   claim every quantity: Quantity {
     result.entries.get(quantity) == (if kept.has(quantity) { @entries.get(quantity) } else { none })
   }

@@ -5,6 +5,7 @@ import ./law { Law, all_laws, turns }
 import ./ledger { Ledger }
 import ./network { Network }
 import ./range { Range, max_count }
+import ./rule { Rule }
 import ./sequence { Values, value }
 import ./shape { Quantity }
 import ./sheet { Sheet, range_in }
@@ -142,10 +143,10 @@ fn simple_arguments(sheet: Sheet) -> List<List<Law>> {
 fn sweep(edit ledger: Ledger, arguments: [List<Law>]) {
   claim identical(ledger.sheet, old ledger.sheet)
 
-  equations = arguments.map(laws => Frozen.of(Equation(ledger.sheet.shape, laws)))
+  rules = arguments.map(laws => Rule.adding(ledger.sheet.shape, laws))
   for _ in 0..max_sweeps {
     steps_before = ledger.steps.size
-    for equation in equations { ledger.apply(equation) }
+    for rule in rules { ledger.apply(rule) }
     if ledger.steps.size == steps_before { return }
   }
 }
@@ -159,7 +160,7 @@ fn tighten(edit ledger: Ledger, edit network: Network, quantities: [Quantity]) {
     if range.only() is not none { continue }
     for goal in [range.low, range.high else max_count] {
       if network.probe(quantity, goal) is some(laws) {
-        ledger.apply(Frozen.of(Equation(ledger.sheet.shape, laws)))
+        ledger.apply(Rule.adding(ledger.sheet.shape, laws))
       }
     }
   }
@@ -204,7 +205,7 @@ fn refute(culprits: Sheet) -> Ledger {
   var at_once = Ledger(culprits), network = Network(culprits.shape)
   for quantity, range in culprits.entries {
     if network.hold(quantity, range) is some(laws) {
-      at_once.apply(Frozen.of(Equation(culprits.shape, laws)))
+      at_once.apply(Rule.adding(culprits.shape, laws))
     }
   }
 

@@ -56,11 +56,15 @@ view Step(link: Link) {
   live sought = link.conclusion.map(it => it.0)
 
   <li>
-    <p class="reason">{wording.reason(desk.shape, link.laws)}</p>
+    <p class="reason">{wording.reason_for(desk.shape, link.rule)}</p>
     <div class="equation">
       <Sum terms={link.left} sought={@sought}/>
       <span class="math">"="</span>
-      <Sum terms={link.right} sought={@sought}/>
+      match link.rule {
+        :sum(_) => <Sum terms={link.right} sought={@sought}/>
+        :corner(_) => <span class="math">"1"</span>
+        :product(_) => <Joined terms={link.right} sign="×" sought={@sought}/>
+      }
     </div>
     if link.conclusion is some((quantity, range)) {
       <p class="conclusion">"So " <Statement quantity={quantity} range={range}/></p>
@@ -70,12 +74,9 @@ view Step(link: Link) {
   </li>
 }
 
-view Sum(terms: [Term], sought: Quantity?) {
-  live written =
-    terms.filter(term => terms.size <= max_terms_with_zeros or not term.range.is_zero())
-
-  for at, term in @written key at {
-    if at > 0 { <span class="math">"+"</span> }
+view Joined(terms: [Term], sign: Str, sought: Quantity?) {
+  for at, term in terms key at {
+    if at > 0 { <span class="math">{sign}</span> }
     <span class="term" class.sought={sought == term.quantity}>
       <span class="math"><Symbol quantity={term.quantity}/></span>
       if not term.range.is_open() {
@@ -83,6 +84,13 @@ view Sum(terms: [Term], sought: Quantity?) {
       }
     </span>
   }
+}
+
+view Sum(terms: [Term], sought: Quantity?) {
+  live written =
+    terms.filter(term => terms.size <= max_terms_with_zeros or not term.range.is_zero())
+
+  <Joined terms={@written} sign="+" sought={sought}/>
   if @written.size < terms.size {
     if not @written.is_empty() { <span class="math">"+"</span> }
     <small>"{(terms.size - @written.size).with_noun("term", "terms")} known to be 0"</small>
