@@ -1,5 +1,7 @@
 import random
-import ./drawing { large_sheet, open_sheet_up_to, overstepped, scribbled, small_sheet }
+import ./drawing {
+  fibration_up_to, large_sheet, open_sheet_up_to, overstepped, scribbled, small_sheet,
+}
 import ./examples { Example }
 import ./helpers { dimension, rank, sheet_of, total }
 import ./model { fates_of }
@@ -28,8 +30,42 @@ fn bounds(terms: [Term]) -> (Int, Int?) {
   (terms.sum(term => Int(term.range.low)), if is_limited { most } else { none })
 }
 
+// Whether a product could hold with `target` anywhere in `tried`, and the rest as they're shown.
+fn could_multiply(link: Link, target: Quantity?, tried: Range) -> Bool {
+  // An open end is taken as a number so large that no product of two others comes near it.
+  endless: i128 = 1 << 62
+  ends = (link.left + link.right).map(term => {
+    range = if term.quantity == target { tried } else { term.range }
+    (i128(range.low), if range.high is some(high) { i128(high) } else { endless })
+  })
+
+  (least, most) = if ends is [_, a, b] { (a.0 * b.0, a.1 * b.1) } else { (1, 1) }
+  least <= ends[0].1 and ends[0].0 <= most
+}
+
+fn follows_by_product(link: Link) -> Bool {
+  (target, stated) = link.conclusion else return not could_multiply(link, none, Range {})
+  (stated.low == 0 or not could_multiply(link, target, Range { high: stated.low - 1 }))
+    and not (stated.high is some(high) and could_multiply(link, target, Range { low: high + 1 }))
+}
+
+// A product's terms are a cell of the first page, the foot of its column and the start of its row.
+fn is_fibration_rule(sheet: Sheet, link: Link) -> Bool {
+  page = sheet.shape.first_page
+  [:dimension(cell)] = link.left.map(it => it.quantity) else return false
+  factors = link.right.map(it => it.quantity)
+  sheet.is_fibration
+    and cell.page == page
+    and (if link.rule is :corner(_) {
+      cell.p == 0 and cell.q == 0 and factors.is_empty()
+    } else {
+      factors == [dimension(page, cell.p, 0), dimension(page, 0, cell.q)]
+    })
+}
+
 // Redoes a link's arithmetic from just what the link shows.
 fn follows(link: Link) -> Bool {
+  if link.rule is not :sum(_) { return follows_by_product(link) }
   (target, stated) = link.conclusion else {
     (left, right) = (bounds(link.left), bounds(link.right))
     return (right.1 is some(most) and left.0 > most) or (left.1 is some(most) and right.0 > most)
@@ -73,9 +109,13 @@ fn expect_sound(sheet: Sheet, chain: Chain, asked: Quantity?) {
     (left, right) =
       (Set.of(link.left.map(it => it.quantity)), Set.of(link.right.map(it => it.quantity)))
     expect left.size == link.left.size and right.size == link.right.size
-    expect fates.all(
-      fate => fate.adds_to.count(it => left.has(it)) == fate.adds_to.count(it => right.has(it))
-    )
+    if link.rule is :sum(_) {
+      expect fates.all(
+        fate => fate.adds_to.count(it => left.has(it)) == fate.adds_to.count(it => right.has(it))
+      )
+    } else {
+      expect is_fibration_rule(sheet, link)
+    }
 
     for term in link.left + link.right {
       expect term.links.all(number => 1 <= number <= at)
@@ -107,6 +147,7 @@ fn expect_refuted(solution: Solution) {
   expect_sound(solution.sheet, chain, none)
   expect chain.links.find_where(link => link.conclusion is none) == chain.links.size - 1
   expect chain.entries == solution.culprits()
+  expect solution.rests_on_fibration() == chain.links.any(link => link.rule is not :sum(_))
 }
 
 // Checks the contradiction if there's one, and otherwise up to `most` of the quantities.
@@ -154,5 +195,14 @@ test "chains hold across open edges" {
   seed = each(0..200)
   sheet = open_sheet_up_to(seed, if seed < 12 { 12 } else { 5 })
   expect_chains_hold(sheet, 100)
+  expect_chains_hold(overstepped(seed, sheet) else return, 0)
+}
+
+test "chains hold on fibrations, and a contradiction names just the entries that it uses" {
+  set_time_limit(120s)
+  seed = each(0..400)
+  sheet = fibration_up_to(seed, if seed < 12 { 12 } else { 5 }, [1, 3, 90, 9999][seed % 4]).0
+  expect_chains_hold(sheet, 40)
+  expect_chains_hold(scribbled(seed, sheet), 40)
   expect_chains_hold(overstepped(seed, sheet) else return, 0)
 }

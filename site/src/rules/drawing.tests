@@ -1,7 +1,8 @@
 // Sheets of any size and any kind, drawn from a seed.
 import random
 import ./chain { explain }
-import ./model { fates_of, tally }
+import ./helpers { dimension }
+import ./model { Tally, fates_of, tally }
 import ./range { Range }
 import ./shape { Quantity, Shape, Side }
 import ./sheet { Sheet }
@@ -44,8 +45,46 @@ fn agreeing_sheet(
   shape = Shape { columns, rows, first_page: rng.below(3), is_right_open, is_top_open }
   (fates, most, rarity) = (fates_of(shape), one_of(edit rng, scales), 1 + rng.below(5))
   counts = fates.map(_ => if rng.below(rarity) == 0 { 1 + rng.below(most) } else { 0 })
-  values = tally(fates, counts)
+  described(edit rng, shape, tally(fates, counts), most)
+}
 
+// A fibration, with one sequence that agrees with it. Its edges may be open.
+pub fn fibration_up_to(seed: Int, longest: Side, most: Int) -> (Sheet, Tally) {
+  var rng = random.new(seed)
+  (columns, rows, first_page) = (1 + rng.below(longest), 1 + rng.below(longest), rng.below(3))
+  (is_right_open, is_top_open) = (rng.below(3) == 0, rng.below(3) == 0)
+  shape = Shape { columns, rows, first_page, is_right_open, is_top_open }
+  base = List.filled_by(columns, p => if p == 0 { 1 } else { rng.below(most + 1) })
+  fibre = List.filled_by(rows, q => if q == 0 { 1 } else { rng.below(most + 1) })
+
+  // Arrows take their share of each cell first, and whatever's left survives.
+  var left =
+    Map.of(shape.cells(first_page), it => (Quantity.dimension(it), base[it.p] * fibre[it.q]))
+  var counts = List<Int>()
+  (fates, greed) = (fates_of(shape), rng.below(4))
+  for fate in fates {
+    cells = fate.adds_to.filter(it => left.has(it))
+    room = cells.map(it => left[it]).min() else rng.below(2)
+    count = if fate.counted_by is :rank(_) { min(rng.below(room * greed + 1), room) } else { room }
+    for cell in cells { left[cell] -= count }
+    counts.push(count)
+  }
+
+  values = tally(fates, counts)
+  var sheet = described(edit rng, shape, values, most + 1)
+  if rng.below(2) == 0 {
+    // This is the classic exercise, which gives the base and asks for the fibre.
+    sheet.entries.retain((it, _) => not left.has(it))
+    for p, number in base {
+      sheet.entries[dimension(first_page, p, 0)] = Range.exactly(number)
+    }
+  }
+
+  (Sheet { ..sheet, is_fibration: true }, values)
+}
+
+// Types some of a sequence's values, or ranges that reach less than `most` either side of them.
+fn described(edit rng: random.Rng, shape: Shape, values: Tally, most: Int) -> Sheet {
   // Out of 16, how much of each part of the sheet is typed, and how much of that is vague.
   typed_share = List.filled_by(
     5,

@@ -42,6 +42,22 @@ pub fn Ledger.new(sheet: Sheet) -> Ledger {
 
 pub fn Ledger.range(self, quantity: Quantity) -> Range { range_in(@ranges, quantity) }
 
+// Sums alone miss nothing. Products can, until the first page is settled.
+pub fn Ledger.is_exact(self) -> Bool {
+  spec shape = @sheet.shape
+  claim result
+    == (not @sheet.is_fibration
+      or (every p in 0..shape.columns {
+        every q in 0..shape.rows {
+          @range(:dimension(Cell { page: shape.first_page, p, q })).only() is not none
+        }
+      }))
+
+  not @sheet.is_fibration
+    or @sheet.shape.cells(@sheet.shape.first_page)
+      .all(it => @range(:dimension(it)).only() is not none)
+}
+
 // Narrows each of a rule's terms by what's known of the others.
 pub fn Ledger.apply(edit self, rule: Rule) {
   require rule.applies_to(@sheet)

@@ -136,7 +136,9 @@ pub fn Shape.cells(self, page: Int) -> List<Cell> {
     every p in 0..@columns { result.has(Cell { page, p, q }) }
   }
 
-  claim every cell in result { cell.page == page }
+  claim every cell in result {
+    cell.page == page and 0 <= cell.p < @columns and 0 <= cell.q < @rows
+  }
 
   @cells_below(page, @rows)
 }
@@ -158,7 +160,9 @@ fn Shape.cells_below(self, page: Int, height: Int) -> List<Cell> {
     every p in 0..@columns { result.has(Cell { page, p, q }) }
   }
 
-  claim every cell in result { cell.page == page }
+  claim every cell in result {
+    cell.page == page and 0 <= cell.p < @columns and 0 <= cell.q < height
+  }
 
   var cells = List<Cell>()
   for q in reverse 0..height {

@@ -43,6 +43,18 @@ pub fn range_in(ranges: Ranges, quantity: Quantity) -> Range {
   ranges.get(quantity) else Range {}
 }
 
+// Whether this sheet is made of some of another's entries, and has no switch on that that hasn't.
+pub spec fn Sheet.is_part_of(self, whole: Sheet) -> Bool {
+  @shape == whole.shape
+    and (whole.is_fibration or not @is_fibration)
+    and (every quantity, range in @entries { whole.entries.get(quantity) == range })
+}
+
+// Just these entries, with the Fibration switch as given.
+pub spec fn Sheet.part(self, kept: [Quantity], is_fibration: Bool) -> Sheet {
+  Sheet { ..@keeping(kept), is_fibration }
+}
+
 // The same sheet with just these of its entries.
 pub fn Sheet.keeping(self, kept: [Quantity]) -> Sheet {
   claim result.shape == @shape and result.is_fibration == @is_fibration

@@ -1,31 +1,37 @@
 // Narrows every unknown as far as it can go. Simple laws go first, since they make the easiest
 // steps to read, and the network then finds whatever they missed.
+import ./chain { explain_clash }
 import ./equation { Equation }
 import ./law { Law, all_laws, turns }
 import ./ledger { Ledger }
 import ./network { Network }
 import ./range { Range, max_count }
-import ./rule { Rule }
+import ./rule { Rule, fibration_rules }
 import ./sequence { Values, value }
-import ./shape { Quantity }
+import ./shape { Cell, Quantity }
 import ./sheet { Sheet, range_in }
 import ./witness { is_witness }
 
-// Simple laws can go on trading small gains for ever, so they get only this many rounds.
+// Simple laws can go on trading small gains for ever, so they get only this many sweeps.
 const max_sweeps = 6
 
-// If the entries contradict each other, the ledger's own sheet has just the ones that are to blame.
+// So can products and sums, taken in turn.
+const max_rounds = 20
+
+// If the entries contradict each other, the ledger's own sheet has just the ones that are to blame,
+// and is a fibration only if that's to blame too.
 pub type Solution { pub readonly sheet: Sheet, pub readonly ledger: Ledger }
-  claim @ledger.sheet.shape == @sheet.shape
-  claim every quantity, range in @ledger.sheet.entries { @sheet.entries.get(quantity) == range }
+  claim @ledger.sheet.is_part_of(@sheet)
   claim if @ledger.clash is none { identical(@ledger.sheet, @sheet) }
-  // Unless a contradiction is reported, some spectral sequence agrees with every entry.
-  claim if @ledger.clash is none {
+  // Unless a contradiction is reported, or may be missed, some sequence agrees with every entry.
+  claim if @ledger.clash is none and @ledger.is_exact() {
     any values: Values { @sheet.allows(values) }
   }
 
 pub fn Solution.is_contradiction(self) -> Bool {
-  claim result == not (any values: Values { @sheet.allows(values) })
+  claim if result or @ledger.is_exact() {
+    result == not (any values: Values { @sheet.allows(values) })
+  }
 
   // No spectral sequence agrees with the entries that are blamed.
   claim if result {
@@ -35,11 +41,16 @@ pub fn Solution.is_contradiction(self) -> Bool {
   @ledger.clash is not none
 }
 
-// The entries that the page names.
+pub fn Solution.rests_on_fibration(self) -> Bool { @ledger.sheet.is_fibration }
+
+// The entries that the page names. They can't all hold even with Fibration off, unless the page
+// says that the contradiction rests on it.
 pub fn Solution.culprits(self) -> List<Quantity> {
   claim every culprit in result { @sheet.entries.has(culprit) }
   claim if @is_contradiction() {
-    every values: Values { not @sheet.keeping(result).allows(values) }
+    (every values: Values {
+      not @sheet.part(result, @rests_on_fibration()).allows(values)
+    }) and (every values: Values { not @sheet.keeping(result).allows(values) })
   } else {
     result.is_empty()
   }
@@ -70,24 +81,57 @@ pub fn Solution.range(self, quantity: Quantity) -> Range {
   if @is_contradiction() { range_in(@sheet.entries, quantity) } else { @ledger.range(quantity) }
 }
 
+// On a fibration with no contradiction, a settled first page is exactly base times fibre.
+pub proof fn settled_page_multiplies_out(solution: Solution, p: Int, q: Int) {
+  spec (shape, page) = (solution.sheet.shape, solution.sheet.shape.first_page)
+
+  require solution.sheet.is_fibration and not solution.is_contradiction()
+  require solution.ledger.is_exact() and 0 <= p < shape.columns and 0 <= q < shape.rows
+
+  claim solution.range(:dimension(Cell { page, p: 0, q: 0 })).only() == 1
+  claim solution.range(:dimension(Cell { page, p, q })).only() is some(whole)
+    and solution.range(:dimension(Cell { page, p, q: 0 })).only() is some(base)
+    and solution.range(:dimension(Cell { page, p: 0, q })).only() is some(fibre)
+    and whole == base * fibre
+}
+
 pub fn solve(sheet: Sheet) -> Solution {
   claim identical(result.sheet, sheet)
 
   var network = Network(sheet.shape)
-  ledger = find_clash(sheet, [], edit network) else deduce(sheet, edit network)
+  var ledger = examine(sheet, [], edit network)
+  if ledger.clash is none {
+    deduce(edit ledger, edit network)
+    if ledger.is_exact() { confirm(sheet, network) }
+  }
+
   Solution { sheet, ledger }
 }
 
-// Holds a new network to every entry, or else refutes as few of them as will do. The `granted`
-// entries, which have to agree with each other, are kept whether they're needed or not.
-pub fn find_clash(sheet: Sheet, granted: [Quantity], edit network: Network) -> Ledger? {
-  claim if result is some(ledger) {
-    ledger.clash is not none
-      and ledger.sheet.shape == sheet.shape
-      and (every quantity, range in ledger.sheet.entries { sheet.entries.get(quantity) == range })
-  } else {
-    any values: Values { sheet.allows(values) }
-  }
+// Holds a new network to a sheet, or else refutes a part of it. The `granted` entries have to agree
+// with each other, and may be in that part whether they're needed or not.
+pub fn examine(sheet: Sheet, granted: [Quantity], edit network: Network) -> Ledger {
+  claim result.sheet.is_part_of(sheet)
+  claim if result.clash is none { identical(result.sheet, sheet) }
+
+  // Sums go first, so that a contradiction rests on the switch only if it has to.
+  untied = Sheet { ..sheet, is_fibration: false }
+  if find_clash(untied, granted, edit network) is some(refuted) { return refuted }
+
+  var ledger = Ledger(sheet)
+  if sheet.is_fibration { go_back_and_forth(edit ledger, edit network) }
+  if ledger.clash is none { ledger } else { without_unused_entries(ledger) }
+}
+
+pub fn confirm(sheet: Sheet, network: Network) {
+  claim any values: Values { sheet.allows(values) }
+
+  if not is_witness(sheet, network.values()) { panic("the flow isn't a spectral sequence") }
+}
+
+// Holds the network to every entry, or else refutes as few of them as will do.
+fn find_clash(sheet: Sheet, granted: [Quantity], edit network: Network) -> Ledger? {
+  claim if result is some(ledger) { ledger.clash is not none and ledger.sheet.is_part_of(sheet) }
 
   for quantity, range in sheet.entries {
     if network.hold(quantity, range) is some(bottleneck) {
@@ -96,21 +140,62 @@ pub fn find_clash(sheet: Sheet, granted: [Quantity], edit network: Network) -> L
     }
   }
 
-  if not is_witness(sheet, network.values()) { panic("the flow isn't a spectral sequence") }
   none
 }
 
-fn deduce(sheet: Sheet, edit network: Network) -> Ledger {
-  claim identical(result.sheet, sheet)
+// Narrows a fibration's first page by products and by sums in turn, and holds the network to it.
+fn go_back_and_forth(edit ledger: Ledger, edit network: Network) {
+  claim identical(ledger.sheet, old ledger.sheet)
 
-  shape = sheet.shape
-  var ledger = Ledger(sheet)
-  sweep(edit ledger, simple_arguments(sheet))
-  sweep(edit ledger, simple_arguments(sheet) + [all_laws(shape)])
+  shape = copy ledger.sheet.shape
+  first_page = shape.cells(shape.first_page).map(cell => Quantity.dimension(cell))
+  (products, sums) = (fibration_rules(shape), simple_arguments(ledger.sheet))
+  for round in 0..max_rounds {
+    steps_before = ledger.steps.size
+    sweep(edit ledger, products)
+    if ledger.clash is not none or (round > 0 and ledger.steps.size == steps_before) { return }
+
+    bottleneck = hold_all(edit network, ledger, first_page)
+    sweep(edit ledger, sums)
+    if bottleneck is some(laws) { return ledger.apply(Rule.adding(shape, laws)) }
+    tighten(edit ledger, edit network, first_page)
+  }
+
+  // The last round may have settled the page at numbers that don't multiply out.
+  if ledger.is_exact() { sweep(edit ledger, products) }
+}
+
+fn hold_all(edit network: Network, ledger: Ledger, quantities: [Quantity]) -> List<Law>? {
+  for quantity in quantities {
+    if network.hold(quantity, ledger.range(quantity)) is some(laws) { return laws }
+  }
+
+  none
+}
+
+// Goes through a contradiction's chain again, starting from just the entries that it cites.
+fn without_unused_entries(refuted: Ledger) -> Ledger {
+  proved require refuted.clash is not none
+  claim result.clash is not none and result.sheet.is_part_of(refuted.sheet)
+
+  chain = explain_clash(refuted)
+  if chain.entries.size == refuted.sheet.entries.size { return refuted }
+  var again = Ledger(refuted.sheet.keeping(chain.entries))
+  for link in chain.links { again.apply(link.rule) }
+  if again.clash is none { panic("the chain isn't a contradiction") }
+  without_unused_entries(again)
+}
+
+fn deduce(edit ledger: Ledger, edit network: Network) {
+  claim identical(ledger.sheet, old ledger.sheet)
+
+  sheet = copy ledger.sheet
+  (shape, simple) = (sheet.shape, simple_arguments(sheet))
+  sweep(edit ledger, simple)
+  sweep(edit ledger, simple + [Rule.adding(shape, all_laws(shape))])
   tighten(edit ledger, edit network, shape.quantities().filter(it => not is_midway(sheet, it)))
-  sweep(edit ledger, all_laws(shape).map(law => List.filled(1, law)))
+  sweep(edit ledger, all_laws(shape).map(law => Rule.adding(shape, [law])))
   tighten(edit ledger, edit network, shape.quantities().filter(it => is_midway(sheet, it)))
-  ledger
 }
 
 // An untyped dimension on a middle page follows from the rest, and says nothing new about them.
@@ -121,7 +206,7 @@ fn is_midway(sheet: Sheet, quantity: Quantity) -> Bool {
 }
 
 // Each diagonal's total, and each cell's passage from one page that says something to the next.
-fn simple_arguments(sheet: Sheet) -> List<List<Law>> {
+fn simple_arguments(sheet: Sheet) -> List<Rule> {
   shape = sheet.shape
   var arguments = List<List<Law>>()
 
@@ -137,13 +222,12 @@ fn simple_arguments(sheet: Sheet) -> List<List<Law>> {
   }
 
   for n in 0..shape.diagonal_count() { arguments.push([:diagonal(n)]) }
-  arguments
+  arguments.map(laws => Rule.adding(shape, laws))
 }
 
-fn sweep(edit ledger: Ledger, arguments: [List<Law>]) {
+fn sweep(edit ledger: Ledger, rules: [Rule]) {
   claim identical(ledger.sheet, old ledger.sheet)
 
-  rules = arguments.map(laws => Rule.adding(ledger.sheet.shape, laws))
   for _ in 0..max_sweeps {
     steps_before = ledger.steps.size
     for rule in rules { ledger.apply(rule) }

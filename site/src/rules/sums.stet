@@ -88,8 +88,8 @@ pub fn alternating_sum(diagonals: [Int?]) -> Int? {
   sum
 }
 
-// Unless there's a contradiction or an open edge, every completed page shows the same alternating
-// sum.
+// Unless there's a contradiction, or one may be missed, every completed page of a closed grid shows
+// the same alternating sum.
 pub proof fn completed_pages_agree(
   solution: Solution,
   page: Int,
@@ -97,7 +97,8 @@ pub proof fn completed_pages_agree(
   other_page: Int,
   others: [Int?],
 ) {
-  require solution.ledger.clash is none and not solution.sheet.shape.has_open_edge()
+  require solution.ledger.clash is none and solution.ledger.is_exact()
+  require not solution.sheet.shape.has_open_edge()
   require are_forced(solution.sheet, page, sums) and not sums.has(none)
   require are_forced(solution.sheet, other_page, others) and not others.has(none)
   claim signed_sum(sums, sums.size) == signed_sum(others, others.size)

@@ -38,7 +38,8 @@ fn checked_verdict(sheet: Sheet) -> Verdict {
   expect verdict is not :contradiction
   expect (verdict is :none_has_to_act) == holds_without_arrows(sheet)
   if verdict is :these_must_act(listed) { expect Set.of(listed).size == listed.size }
-  if verdict is :some_must_act(named) {
+  if verdict is :some_must_act(named, rests_on_fibration) {
+    expect not rests_on_fibration
     expect not holds_without_arrows(sheet.keeping(named))
     for spared in named {
       expect holds_without_arrows(sheet.keeping(named.filter(it => it != spared)))
@@ -52,7 +53,7 @@ test "the verdict is the plain model's, and names no entry needlessly" {
   set_time_limit(120s)
   var times_named = 0
   for seed in 0..3000 {
-    if checked_verdict(drawn_sheet(seed, 3)) is :some_must_act(_) { times_named += 1 }
+    if checked_verdict(drawn_sheet(seed, 3)) is :some_must_act(_, _) { times_named += 1 }
   }
 
   // Few sheets get this verdict, so make sure that enough of them were drawn.
@@ -69,7 +70,7 @@ test "the verdict is the plain model's on larger sheets too" {
     n = sheet.shape.diagonal_count() / 2
     one_diagonal = sheet.shape.diagonal(sheet.shape.first_page, n).map(it => Quantity.dimension(it))
     for tried in [sheet, sheet.keeping(one_diagonal + [total(n)])] {
-      if checked_verdict(tried) is :some_must_act(_) { times_named += 1 }
+      if checked_verdict(tried) is :some_must_act(_, _) { times_named += 1 }
     }
   }
 
@@ -82,14 +83,14 @@ test "on the largest sheet, a total that's one short is named with its whole dia
   for cell in sheet.shape.cells(0) { sheet.entries[:dimension(cell)] = Range.exactly(800) }
   sheet.entries[total(11)] = Range.exactly(12 * 800 - 1)
   expect judge(solve(sheet))
-    == :some_must_act(List.filled_by(12, p => dimension(0, p, 11 - p)) + [total(11)])
+    == :some_must_act(List.filled_by(12, p => dimension(0, p, 11 - p)) + [total(11)], false)
 }
 
 test "the verdict is the plain model's when arrows can cross an edge" {
   set_time_limit(120s)
   var times_named = 0
   for seed in 0..600 {
-    if checked_verdict(open_sheet_up_to(seed, 4)) is :some_must_act(_) { times_named += 1 }
+    if checked_verdict(open_sheet_up_to(seed, 4)) is :some_must_act(_, _) { times_named += 1 }
   }
 
   expect times_named >= 20

@@ -1,5 +1,5 @@
 // Checks a proposed spectral sequence against a sheet, so that the search needn't be trusted.
-import ./sequence { Values, surviving, turns_rightly, value }
+import ./sequence { Values, is_product, surviving, turns_rightly, value }
 import ./shape { Cell, Quantity, Shape }
 import ./sheet { Sheet }
 
@@ -8,6 +8,7 @@ pub fn is_witness(sheet: Sheet, values: Values) -> Bool {
 
   every_cell_turns(sheet.shape, values)
     and every_diagonal_adds_up(sheet.shape, values)
+    and (not sheet.is_fibration or multiplies_out(sheet.shape, values))
     and sheet.entries.all((quantity, range) => {
       number = read_value(values, quantity)
       range.low <= number and number <= (range.high else number)
@@ -83,4 +84,14 @@ fn survivors(shape: Shape, values: Values, n: Int) -> Int {
   }
 
   if shape.crosses_edge(n) { sum + read_value(values, :beyond(n)) } else { sum }
+}
+
+fn multiplies_out(shape: Shape, values: Values) -> Bool {
+  claim if result { is_product(shape, values) }
+
+  read_value(values, :dimension(Cell { page: shape.first_page, p: 0, q: 0 })) == 1
+    and shape.cells(shape.first_page).all(cell => {
+      base = read_value(values, :dimension(cell.in_base()))
+      read_value(values, :dimension(cell)) == base * read_value(values, :dimension(cell.in_fibre()))
+    })
 }

@@ -37,8 +37,9 @@ view Summary() {
       <h2>
         match @verdict {
           :these_must_act(ranks) => "{ranks.size.with_noun("arrow", "arrows")} must act"
-          :some_must_act(_) => "Some arrow must act"
+          :some_must_act(_, _) => "Some arrow must act"
           :none_has_to_act => "No arrow has to act"
+          :none_is_known => "No arrow is known to act"
           :contradiction => {}
         }
       </h2>
@@ -49,7 +50,7 @@ view Summary() {
           <Chip quantity={rank} range={desk.solution.range(rank)}/>
         }
       </div>
-    } else if @verdict is :some_must_act(entries) {
+    } else if @verdict is :some_must_act(entries, _) {
       <p>"Your entries don't settle which. If no arrow acted, these couldn't all hold:"</p>
       <Entries entries={entries}/>
     }
