@@ -50,10 +50,12 @@ main { display: grid; grid-template-columns: minmax(0, 1fr) 24rem; gap: 1.25rem;
 .board { position: relative; margin: auto }
 .board svg { display: block; width: 100%; height: auto }
 .board text { fill: var(--pencil); font: 17px var(--serif); text-anchor: middle; dominant-baseline: middle }
+.board .factor-label { fill: var(--forced); font-size: 20px }
 .board .letter { font-style: italic }
 .board .cell, .board .rank { position: absolute; display: flex; translate: -50% -50% }
 .square { fill: transparent; stroke: var(--rule); transition: fill .15s }
-.square.lit { fill: var(--lit) }
+.square.factor { fill: var(--forced-wash); fill-opacity: .35 }
+.square.lit { fill-opacity: 1; fill: var(--lit) }
 .open-edge rect { fill: var(--desk); opacity: .6 }
 .open-edge path { stroke: var(--pencil); stroke-width: 1.5; stroke-dasharray: 3 6 }
 .axis { fill: none; stroke: var(--pencil); stroke-width: 1.5 }
@@ -108,6 +110,7 @@ main { display: grid; grid-template-columns: minmax(0, 1fr) 24rem; gap: 1.25rem;
 .findings h2 { margin: 0 0 .5rem; font: 600 1.3rem var(--serif) }
 .findings h3 { margin: 1rem 0 .4rem; color: var(--pencil); font-size: .8rem; font-weight: 400 }
 .findings p { margin: .4rem 0; color: var(--pencil); font-size: .85rem }
+.findings .caveat { color: var(--open) }
 .why h2 { color: var(--forced) }
 .contradiction { border-color: var(--wrong) }
 .contradiction h2 { color: var(--wrong) }

@@ -886,3 +886,75 @@ test "a tall grid's rows are as short as a wide one's" {
     expect 50.0 < row_height(tall, window_width) <= wide + 0.5
   }
 }
+
+const caveat =
+  "While the first page has open cells, ranges may be too wide, and a contradiction may be missed."
+
+// A fibration of 3 columns by 2 rows, with nothing typed.
+fn small_fibration() -> BrowserTab {
+  tab = open_sheet(Sheet { shape: Shape { columns: 3, rows: 2 } })
+  tab.click("Fibration")
+  tab
+}
+
+test "the Fibration switch fills in products, types none of them, and is saved and undone" {
+  tab = small_fibration()
+  expect shown(tab, "E2(0,0)") == "1" and tab.is_visible(caveat)
+  for (name, text) in [("E2(1,0)", "0"), ("E2(2,0)", "2"), ("E2(0,1)", "3")] {
+    enter(tab, name, text)
+  }
+
+  expect shown(tab, "E2(2,1)") == "6" and not tab.is_visible(caveat)
+  tab.click("E2(2,1)")
+  expect tab.texts(css(".reason"))
+    == ["In a fibration, cell (2,1) is the base's (2,0) times the fibre's (0,1)."]
+  expect tab.texts(css(".equation > *")).join(" ")
+    == "E 2 2,1 = E 2 2,0 = 2, typed × E 2 0,1 = 3, typed"
+  tab.click("Fibration")
+  expect shown(tab, "E2(2,1)") == "?" and shown(tab, "E2(0,0)") == "?"
+  tab.click("Undo")
+  tab.reload()
+  expect tab.is_checked("Fibration") and shown(tab, "E2(2,1)") == "6"
+  expect saved_sheet(tab).entries.size == 3
+}
+
+test "a fibration's first page has its base and its fibre labelled" {
+  set_time_limit(120s)
+  tab = small_fibration()
+  corner = tab.bounding_box("E2(0,0)")
+  expect tab.bounding_box(css(".board text", text: "Base")).y > corner.y + corner.height
+  expect tab.bounding_box(css(".board text", text: "Fibre")).x < corner.x
+  expect tab.count(css(".square.factor")) == 4
+  tab.click("E∞")
+  expect tab.count(css(".factor-label, .square.factor")) == 0
+}
+
+test "a contradiction says that it rests on Fibration only if it does" {
+  tab = small_fibration()
+  enter(tab, "E2(0,0)", "2")
+  expect tab.is_visible("This entry leads to a contradiction")
+  expect tab.has_text(css(".contradiction"), "This rests on Fibration")
+  expect tab.texts(css(".equation > *")).join(" ") == "E 2 0,0 = 2, typed = 1"
+  enter(tab, "H0", "3")
+  expect tab.texts(css(".culprit-chip .sr-only")) == ["E2(0,0) = 2", "H0 = 3"]
+  expect not tab.has_text(css(".contradiction"), "Fibration")
+}
+
+test "that some arrow must act is said to rest on Fibration only if it does" {
+  tab = start_sheet("", "", 2)
+  tab.click("Fibration")
+  for (name, text) in [("E2(1,0)", "1"), ("E2(0,2)", "1"), ("H3", "0")] { enter(tab, name, text) }
+  expect summary(tab) == ["Some arrow must act", "E2(0,2) = 1", "E2(1,0) = 1", "H3 = 0"]
+  expect tab.has_text(css(".summary"), "This rests on Fibration.")
+  enter(tab, "H2", "0")
+  expect summary(tab) == ["Some arrow must act", "E2(0,2) = 1", "H2 = 0"]
+  expect not tab.has_text(css(".summary"), "Fibration")
+}
+
+test "on a fibration, only the blanks of the base and the fibre are filled" {
+  tab = small_fibration()
+  enter(tab, "E2(2,0)", "1")
+  enter(tab, "E2(0,1)", "?")
+  tab.click("Fill blanks with 0")
+  expect tab.value("E2(1,0)") == "0" and saved_sheet(tab).entries.size == 3
+}

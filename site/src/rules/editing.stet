@@ -85,13 +85,15 @@ spec fn is_undecided(sheet: Sheet, quantity: Quantity) -> Bool {
     and (any values: Values { sheet.allows(values) and value(values, quantity) > 0 })
 }
 
-// The cells of the first page that have no entry, and may or may not be zero.
+// The cells of the first page that have no entry, and may or may not be zero. In a fibration,
+// they're only those of the base and the fibre.
 pub fn blanks(solution: Solution) -> List<Quantity> {
   // Filling these in overwrites no entry, and leaves the later pages alone.
   claim every quantity in result {
     not solution.sheet.entries.has(quantity)
       and quantity is :dimension(cell)
       and cell.page == solution.sheet.shape.first_page
+      and (if solution.sheet.is_fibration { cell.p == 0 or cell.q == 0 })
   }
 
   // Each has a range that was really worked out, and that allows 0.
@@ -104,6 +106,7 @@ pub fn blanks(solution: Solution) -> List<Quantity> {
   claim every cell: Cell {
     if is_cell(sheet.shape, cell)
         and cell.page == sheet.shape.first_page
+        and (if sheet.is_fibration { cell.p == 0 or cell.q == 0 })
         and is_undecided(sheet, :dimension(cell)) {
       sheet.entries.has(:dimension(cell)) or result.has(:dimension(cell))
     }
@@ -118,7 +121,9 @@ pub fn blanks(solution: Solution) -> List<Quantity> {
     }
   }
 
-  cells.map(cell => Quantity.dimension(cell)).filter(quantity => is_blank(solution, quantity))
+  cells.filter(cell => cell.is_on_axis() or not solution.sheet.is_fibration)
+    .map(cell => Quantity.dimension(cell))
+    .filter(quantity => is_blank(solution, quantity))
 }
 
 fn is_blank(solution: Solution, quantity: Quantity) -> Bool {

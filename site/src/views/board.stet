@@ -6,7 +6,8 @@ import ./field { Field, room_for, standing }
 // These are in the drawing's own units. A cell's box is smaller than its step, to leave a gap.
 const step_x = 100.0
 const step_y = 76.0
-const margin = 36.0
+const axis_room = 36.0
+const label_room = 22.0
 const box_reach_x = 32.0
 const box_reach_y = 24.0
 
@@ -18,18 +19,21 @@ const tall_rows = 7
 
 type Point { x: F64, y: F64 }
 
+live margin = axis_room + (if desk.sheet.is_fibration { label_room } else { 0.0 })
+live is_product_page = desk.sheet.is_fibration and desk.page == desk.shape.first_page
+
 // The drawing goes on past an open edge, far enough to have the middle of each arrow that crosses.
 live reach = if desk.page == desk.shape.last_page() { 1 } else { max(desk.page, 1) }
 live right_band = if desk.shape.is_right_open { step_x * (F64(@reach) / 2.0 + 0.25) } else { 0.0 }
 live top_band = if desk.shape.is_top_open { step_y * F64(max(@reach - 1, 1)) / 2.0 } else { 0.0 }
 
-live right_edge = margin + step_x * F64(desk.shape.columns)
+live right_edge = @margin + step_x * F64(desk.shape.columns)
 live bottom_edge = @top_band + step_y * F64(desk.shape.rows)
 live width = @right_edge + @right_band
-live height = @bottom_edge + margin
+live height = @bottom_edge + @margin
 
 fn center(cell: Cell) -> Point {
-  Point { x: margin + step_x * (F64(cell.p) + 0.5), y: @bottom_edge - step_y * (F64(cell.q) + 0.5) }
+  Point { x: @margin + step_x * (F64(cell.p) + 0.5), y: @bottom_edge - step_y * (F64(cell.q) + 0.5) }
 }
 
 // The point that's a fraction of the way along the arrow from a cell.
@@ -83,6 +87,7 @@ pub view Board() {
         for cell in @cells key (cell.p, cell.q) { <Square cell={cell}/> }
         <OpenEdges/>
         <Axes/>
+        if @is_product_page { <FactorLabels/> }
         for cell in @arrows key (cell.page, cell.p, cell.q) { <Arrow cell={cell}/> }
       </svg>
       for cell in @cells key (cell.page, cell.p, cell.q) {
@@ -105,6 +110,7 @@ view Pinned(at: Point, children: view(), ...div) {
 view Square(cell: Cell) {
   <rect
     class="square"
+    class.factor={@is_product_page and cell.is_on_axis()}
     class.lit={@lit_diagonal == cell.p + cell.q}
     x="{center(cell).x - step_x / 2.0}"
     y="{center(cell).y - step_y / 2.0}"
@@ -116,9 +122,9 @@ view Square(cell: Cell) {
 view OpenEdges() {
   if desk.shape.is_top_open {
     <g class="open-edge top">
-      <rect x="{margin}" y="0" width="{@width - margin}" height="{@top_band}"/>
-      <path d="M {margin} {@top_band} H {@right_edge}"/>
-      <text x="18" y="{@top_band - 10.0}">"⋮"</text>
+      <rect x="{@margin}" y="0" width="{@width - @margin}" height="{@top_band}"/>
+      <path d="M {@margin} {@top_band} H {@right_edge}"/>
+      <text x="{@margin - 18.0}" y="{@top_band - 10.0}">"⋮"</text>
     </g>
   }
   if desk.shape.is_right_open {
@@ -130,21 +136,26 @@ view OpenEdges() {
         height="{@bottom_edge - @top_band}"
       />
       <path d="M {@right_edge} {@top_band} V {@bottom_edge}"/>
-      <text x="{@right_edge + 24.0}" y="{@height - 16.0}">"⋯"</text>
+      <text x="{@right_edge + 24.0}" y="{@bottom_edge + 20.0}">"⋯"</text>
     </g>
   }
 }
 
 view Axes() {
-  <path class="axis" d="M {margin} 0 V {@bottom_edge} H {@width}"/>
+  <path class="axis" d="M {@margin} 0 V {@bottom_edge} H {@width}"/>
   for p in 0..desk.shape.columns {
-    <text x="{center(Cell { page: 0, p, q: 0 }).x}" y="{@height - 16.0}">"{p}"</text>
+    <text x="{center(Cell { page: 0, p, q: 0 }).x}" y="{@bottom_edge + 20.0}">"{p}"</text>
   }
   for q in 0..desk.shape.rows {
-    <text x="18" y="{center(Cell { page: 0, p: 0, q }).y}">"{q}"</text>
+    <text x="{@margin - 18.0}" y="{center(Cell { page: 0, p: 0, q }).y}">"{q}"</text>
   }
-  <text class="letter" x="18" y="8">"q"</text>
-  <text class="letter" x="{@width - 8.0}" y="{@height - 18.0}">"p"</text>
+  <text class="letter" x="{@margin - 18.0}" y="8">"q"</text>
+  <text class="letter" x="{@width - 8.0}" y="{@bottom_edge + 18.0}">"p"</text>
+}
+
+view FactorLabels() {
+  <text class="factor-label" x="{(@margin + @right_edge) / 2.0}" y="{@height - 14.0}">"Base"</text>
+  <text class="factor-label" transform="translate(13 {(@top_band + @bottom_edge) / 2.0}) rotate(-90)">"Fibre"</text>
 }
 
 view Arrow(cell: Cell) {

@@ -50,9 +50,18 @@ view Summary() {
           <Chip quantity={rank} range={desk.solution.range(rank)}/>
         }
       </div>
-    } else if @verdict is :some_must_act(entries, _) {
-      <p>"Your entries don't settle which. If no arrow acted, these couldn't all hold:"</p>
+    } else if @verdict is :some_must_act(entries, rests_on_fibration) {
+      <p>
+        if rests_on_fibration { "This rests on Fibration. " }
+        if desk.solution.ledger.is_exact() { "Your entries don't settle which." } else { "It isn't known which." }
+        " If no arrow acted, these couldn't all hold:"
+      </p>
       <Entries entries={entries}/>
+    }
+    if not desk.solution.ledger.is_exact() {
+      <p class="caveat">
+        "While the first page has open cells, ranges may be too wide, and a contradiction may be missed."
+      </p>
     }
     <p>
       if @open_count == 0 {
@@ -84,8 +93,15 @@ fn description(quantity: Quantity) -> Text {
   }
 }
 
-fn edge_note(quantity: Quantity) -> Str {
+fn note_on(quantity: Quantity) -> Str {
   match quantity {
+    :dimension(cell) if desk.sheet.is_fibration and cell.page == desk.shape.first_page =>
+      match (cell.p, cell.q) {
+        (0, 0) => " It's in both the base and the fibre."
+        (_, 0) => " It's in the base."
+        (0, _) => " It's in the fibre."
+        else => ""
+      }
     :rank(cell) if not desk.shape.has_cell(cell) => " It comes in over an open edge."
     :rank(cell) if not desk.shape.has_cell(cell.target()) => " It runs off an open edge."
     :total(n) if desk.shape.crosses_edge(n) => " That includes what's beyond the edge."
@@ -102,7 +118,7 @@ view Why(quantity: Quantity) {
     <h2><Statement quantity={quantity} range={@range}/></h2>
     <p class="description">
       {description(quantity)}
-      {edge_note(quantity)}
+      {note_on(quantity)}
       if @typed is some(text) { " You typed {text}." }
       if @range.is_open() { " Nothing limits it yet." }
     </p>
@@ -118,9 +134,24 @@ view Contradiction() {
   live chain = explain_clash(desk.solution.ledger)
 
   <section class="paper contradiction">
-    <div role="alert"><h2>"These {desk.culprits.size} entries contradict each other"</h2></div>
+    <div role="alert">
+      <h2>
+        if desk.culprits.size == 1 {
+          "This entry leads to a contradiction"
+        } else {
+          "These {desk.culprits.size} entries contradict each other"
+        }
+      </h2>
+    </div>
     <p>
-      "Without any one of them, the others here would agree. Nothing is deduced until that's mended."
+      if desk.solution.rests_on_fibration() {
+        "This rests on Fibration, and would go away if that were off."
+      } else if desk.sheet.is_fibration {
+        "The steps below need every one of them."
+      } else {
+        "Without any one of them, the others here would agree."
+      }
+      " Nothing is deduced until that's mended."
     </p>
     <div class="chips">
       for entry in desk.culprits key entry.order() {

@@ -95,6 +95,11 @@ pub view SheetBar() {
         is_on={desk.shape.is_top_open}
         on.flip={resize(Shape { ..desk.shape, is_top_open: value })}
       />
+      <Switch
+        label="Fibration"
+        is_on={desk.sheet.is_fibration}
+        on.flip={desk.change_to(Sheet { ..desk.sheet, is_fibration: value })}
+      />
     </div>
   </div>
 }
