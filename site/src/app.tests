@@ -155,7 +155,8 @@ test "a fibration is started from its Betti numbers, and a total settles its arr
   expect tab.is_disabled("Start")
   tab.type("Fibre", "1 2")
   tab.click("Start")
-  expect tab.value("E2(2,1)") == "6" and tab.attribute("d2(0,1)", "placeholder") == "0–2"
+  expect tab.value("E2(2,1)") == "" and shown(tab, "E2(2,1)") == "6"
+  expect tab.attribute("d2(0,1)", "placeholder") == "0–2"
   tab.type("H2", "1")
   tab.click("E∞")
   expect tab.texts(css(".sum")) == ["1", "0", "1", "6"]
@@ -560,7 +561,7 @@ test "looking at an example in a second tab doesn't lose her sheet" {
   other.close()
   tab.click("Replaced sheets")
   tab.click("Thesis")
-  expect tab.value("Title") == "Thesis" and tab.value("E2(2,1)") == "6"
+  expect tab.value("Title") == "Thesis" and shown(tab, "E2(2,1)") == "6"
 }
 
 test "a sheet of her own can be had back, whatever replaced it and whatever became of Undo" {
@@ -770,7 +771,7 @@ test "a sequence that's cut off to fit is a contradiction, and the page says wha
   // S¹ → S^∞ → CP^∞, as far as column 4. The arrow from (4,1) would leave the grid.
   tab = start_sheet("1 0 1 0 1", "1 1", 2)
   enter(tab, "H5", "0")
-  expect tab.texts(css(".culprit-chip .sr-only")) == ["E2(4,1) = 1", "H5 = 0"]
+  expect tab.texts(css(".culprit-chip .sr-only")) == ["E2(0,1) = 1", "E2(4,0) = 1", "H5 = 0"]
   expect tab.is_visible("Everything outside the grid is 0.")
 }
 

@@ -121,7 +121,8 @@ pub fn blanks(solution: Solution) -> List<Quantity> {
     }
   }
 
-  cells.filter(cell => cell.is_on_axis() or not solution.sheet.is_fibration)
+  cells
+    .filter(cell => cell.is_on_axis() or not solution.sheet.is_fibration)
     .map(cell => Quantity.dimension(cell))
     .filter(quantity => is_blank(solution, quantity))
 }

@@ -33,7 +33,10 @@ live width = @right_edge + @right_band
 live height = @bottom_edge + @margin
 
 fn center(cell: Cell) -> Point {
-  Point { x: @margin + step_x * (F64(cell.p) + 0.5), y: @bottom_edge - step_y * (F64(cell.q) + 0.5) }
+  Point {
+    x: @margin + step_x * (F64(cell.p) + 0.5),
+    y: @bottom_edge - step_y * (F64(cell.q) + 0.5),
+  }
 }
 
 // The point that's a fraction of the way along the arrow from a cell.
@@ -155,7 +158,12 @@ view Axes() {
 
 view FactorLabels() {
   <text class="factor-label" x="{(@margin + @right_edge) / 2.0}" y="{@height - 14.0}">"Base"</text>
-  <text class="factor-label" transform="translate(13 {(@top_band + @bottom_edge) / 2.0}) rotate(-90)">"Fibre"</text>
+  <text
+    class="factor-label"
+    transform="translate(13 {(@top_band + @bottom_edge) / 2.0}) rotate(-90)"
+  >
+    "Fibre"
+  </text>
 }
 
 view Arrow(cell: Cell) {

@@ -53,7 +53,11 @@ view Summary() {
     } else if @verdict is :some_must_act(entries, rests_on_fibration) {
       <p>
         if rests_on_fibration { "This rests on Fibration. " }
-        if desk.solution.ledger.is_exact() { "Your entries don't settle which." } else { "It isn't known which." }
+        if desk.solution.ledger.is_exact() {
+          "Your entries don't settle which."
+        } else {
+          "It isn't known which."
+        }
         " If no arrow acted, these couldn't all hold:"
       </p>
       <Entries entries={entries}/>
@@ -95,13 +99,15 @@ fn description(quantity: Quantity) -> Text {
 
 fn note_on(quantity: Quantity) -> Str {
   match quantity {
-    :dimension(cell) if desk.sheet.is_fibration and cell.page == desk.shape.first_page =>
-      match (cell.p, cell.q) {
-        (0, 0) => " It's in both the base and the fibre."
-        (_, 0) => " It's in the base."
-        (0, _) => " It's in the fibre."
-        else => ""
-      }
+    :dimension(cell) if desk.sheet.is_fibration and cell.page == desk.shape.first_page => match (
+      cell.p,
+      cell.q,
+    ) {
+      (0, 0) => " It's in both the base and the fibre."
+      (_, 0) => " It's in the base."
+      (0, _) => " It's in the fibre."
+      else => ""
+    }
     :rank(cell) if not desk.shape.has_cell(cell) => " It comes in over an open edge."
     :rank(cell) if not desk.shape.has_cell(cell.target()) => " It runs off an open edge."
     :total(n) if desk.shape.crosses_edge(n) => " That includes what's beyond the edge."
