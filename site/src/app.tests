@@ -3,7 +3,7 @@ import test_tabs { BoundingBox, BrowserTab, becomes_true, css, open_tab }
 import ./rules/chain { Chain, explain, explain_clash }
 import ./rules/drawing { large_sheet, overstepped, small_sheet }
 import ./rules/examples { Example }
-import ./rules/helpers { drawn_sheet }
+import ./rules/helpers { dimension, drawn_sheet }
 import ./rules/range { Range }
 import ./rules/saving { read_sheet }
 import ./rules/shape { Quantity, Shape }
@@ -20,13 +20,14 @@ fn open_example(example: Example) -> BrowserTab {
   tab
 }
 
-fn start_sheet(base: Str, fibre: Str, first_page: Int) -> BrowserTab {
+fn start_sheet(base: Str, fibre: Str, first_page: Int, totals: Str = "") -> BrowserTab {
   tab = open_tab("/")
   tab.click("New sheet")
   tab.type("Base", base)
   tab.type("Fibre", fibre)
+  tab.type("Totals", totals)
   tab.type("First page", "Page {first_page}")
-  tab.click(if base.is_empty() { "Start blank" } else { "Start" })
+  tab.click(if base.is_empty() and totals.is_empty() { "Start blank" } else { "Start" })
   tab
 }
 
@@ -958,4 +959,119 @@ test "on a fibration, only the blanks of the base and the fibre are filled" {
   enter(tab, "E2(0,1)", "?")
   tab.click("Fill blanks with 0")
   expect tab.value("E2(1,0)") == "0" and saved_sheet(tab).entries.size == 3
+}
+
+// What's seen along the bottom row or up the left column of page 2, with no field picked.
+fn reading(tab: BrowserTab, axis: Str, count: Int) -> Text {
+  tab.focus("Title")
+  List
+    .filled_by(count, n => shown(tab, if axis == "base" { "E2({n},0)" } else { "E2(0,{n})" }))
+    .join(" ")
+}
+
+test "the fibre of the path space of S³ is worked out, as far as the grid goes" {
+  tab = start_sheet("1 0 0 1", "1 ? ? ? ? ? ? ...", 2, totals: "1 0 0 0 0 0 0 0 0 0")
+  expect Sheet { ..saved_sheet(tab), title: Example.loop_space.title } == Example.loop_space.sheet()
+  expect reading(tab, "fibre", 7) == "1 0 1 0 1 0 1" and not tab.is_visible(caveat)
+  expect summary(tab) == ["3 arrows must act", "d3(0,2) = 1", "d3(0,4) = 1", "d3(0,6) = 1"]
+  tab.click("E2(0,4)")
+  expect tab.texts(css(".equation > *"))
+    .join(" ")
+    .contains("E 2 3,2 = E 2 3,0 = 1, typed × E 2 0,2 = 1, step")
+  expect tab.texts(css(".conclusion .sr-only")).has("E2(3,2) = 1")
+  expect not tab.is_visible("Alternating sum")
+  tab.click("Goes on upward")
+  expect tab.count(css(".contradiction")) == 1
+  tab.click("Undo")
+  tab.click("Fibration")
+  expect reading(tab, "fibre", 7) == "1 0 ? ? ? ? ?"
+  tab.reload()
+  expect reading(tab, "fibre", 7) == "1 0 ? ? ? ? ?"
+}
+
+test "CP^∞ is worked out as a base, and an arrow runs off the right edge" {
+  tab = start_sheet("1 ? ? ? ? ? ? ...", "1 1", 2, totals: "1 0 0 0 0 0 0 0")
+  expect Sheet { ..saved_sheet(tab), title: Example.projective_space.title }
+    == Example.projective_space.sheet()
+  expect reading(tab, "base", 7) == "1 0 1 0 1 0 1"
+  expect summary(tab)
+    == ["4 arrows must act", "d2(0,1) = 1", "d2(2,1) = 1", "d2(4,1) = 1", "d2(6,1) = 1"]
+  tab.click("d2(6,1)")
+  expect tab.has_text(css(".description"), "It runs off an open edge.")
+  tab.click("Remove a column")
+  expect tab.texts(css(".toast")).any(it => it.contains("2 entries didn't fit."))
+  expect reading(tab, "base", 6) == "1 0 1 0 1 0" and summary(tab)[0] == "3 arrows must act"
+}
+
+test "a fibre that doubles is worked out, and one that passes a billion is left open" {
+  tab = start_sheet("1 0 2", "1 ? ? ? ? ...", 2, totals: "1 0 0 0 0 0 0")
+  expect reading(tab, "fibre", 5) == "1 2 4 8 16" and shown(tab, "d2(0,5)") == "32"
+  enter(tab, "E2(2,0)", "9999")
+  expect reading(tab, "fibre", 4) == "1 9999 99980001 ≥1000000000"
+  expect tab.count(css(".contradiction")) == 0 and tab.is_visible(caveat)
+}
+
+test "a fibre that isn't settled gets ranges, with a warning that they may be too wide" {
+  tab = start_sheet("1 0 2 0 1", "1 ? ? ? ...", 2, totals: "1 0 0 0 0 0 0 0")
+  expect reading(tab, "fibre", 4) == "1 2 3–4 4–9" and tab.is_visible(caveat)
+  enter(tab, "E2(0,2)", "3")
+  expect reading(tab, "fibre", 4) == "1 2 3 4–6"
+}
+
+test "a product that's typed narrows its fibre, or contradicts its base" {
+  tab = start_sheet("1 0 2", "1 ?", 2)
+  expect summary(tab) == ["No arrow is known to act"]
+  enter(tab, "E2(2,1)", "3-7")
+  expect reading(tab, "fibre", 2) == "1 2–3" and shown(tab, "E2(2,1)") == "4–6"
+  enter(tab, "E2(2,1)", "4")
+  expect reading(tab, "fibre", 2) == "1 2" and summary(tab) == ["No arrow has to act"]
+  enter(tab, "E2(2,1)", "3")
+  expect tab.texts(css(".culprit-chip .sr-only")) == ["E2(2,0) = 2", "E2(2,1) = 3"]
+  expect tab.has_text(css(".contradiction"), "This rests on Fibration")
+}
+
+test "narrowing that would never end gives up, and warns that a contradiction may be missed" {
+  tab = start_sheet("1 1", "1 ?", 1, totals: "1 2 0")
+  expect shown(tab, "E1(0,1)") == "≥20" and tab.is_visible(caveat)
+}
+
+test "a new column of a fibration has one blank to fill" {
+  tab = start_sheet("1 ? 1", "1 1", 2)
+  tab.click("Add a column")
+  var wanted = saved_sheet(tab)
+  wanted.entries[dimension(2, 3, 0)] = Range.exactly(0)
+  tab.click("Fill blanks with 0")
+  expect saved_sheet(tab) == wanted
+}
+
+test "lists that don't both begin with 1 type every cell, and totals can go on a blank grid" {
+  tab = start_sheet("2 1", "1 1", 2)
+  expect ["E2(0,0)", "E2(1,0)", "E2(0,1)", "E2(1,1)"].map(it => tab.value(it))
+    == ["2", "1", "2", "1"]
+  expect not tab.is_checked("Fibration")
+  blank = start_sheet("", "", 2, totals: "1 ? 2-3")
+  expect ["H0", "H1", "H2", "H3"].map(it => blank.value(it)) == ["1", "?", "2–3", ""]
+}
+
+test "New sheet says why it refuses a list" {
+  tab = open_tab("/")
+  tab.click("New sheet")
+  (base, totals, advice) = each(
+    ("2 ?", "", "Unless both begin with 1, they can't have ?"),
+    ("1 1", "1 2 1 0", "Give at most 3 totals, one for each diagonal."),
+  )
+  tab.type("Base", base)
+  tab.type("Fibre", "1 1")
+  tab.type("Totals", totals)
+  expect tab.is_disabled("Start") and tab.has_text(css("dialog .warning"), advice)
+}
+
+test "a sheet that was saved before the switches opens with all three off" {
+  tab = open_tab("/")
+  saved = `{"title":"Old","shape":{"columns":3,"rows":2,"first_page":2},"entries":[[{"total":0},{"low":4,"high":4}]]}`
+  tab.store(:local, "sheet", saved)
+  tab.store(:local, "replaced sheets", "[{saved}]")
+  tab.reload()
+  expect shown(tab, "E2(0,0)") == "4" and tab.is_visible("Replaced sheets")
+  expect not ["Goes on rightward", "Goes on upward", "Fibration"].any(it => tab.is_checked(it))
 }
