@@ -1,6 +1,7 @@
 import random
 import ./drawing {
-  fibration_up_to, large_sheet, open_sheet_up_to, overstepped, scribbled, small_sheet,
+  fibration_up_to, large_sheet, open_sheet_up_to, overstepped, runaway_fibration, scribbled,
+  small_sheet,
 }
 import ./examples { Example }
 import ./helpers { dimension, rank, sheet_of, total }
@@ -8,6 +9,7 @@ import ./model { fates_of }
 import ./shape { Shape }
 import ./sheet { Sheet }
 import ./solver { Solution, solve }
+import ./verdict { judge }
 
 test "the Hopf arrow acts because nothing survives in degree 1" {
   chain = explain(solve(Example.hopf.sheet()).ledger, rank(2, 0, 1))
@@ -205,4 +207,20 @@ test "chains hold on fibrations, and a contradiction names just the entries that
   expect_chains_hold(sheet, 40)
   expect_chains_hold(scribbled(seed, sheet), 40)
   expect_chains_hold(overstepped(seed, sheet) else return, 0)
+}
+
+test "numbers that run away never make solving, judging or explaining fail" {
+  set_time_limit(120s)
+  var past_a_billion = 0
+  for seed in 0..300 {
+    sheet = runaway_fibration(seed, if seed % 10 == 0 { 12 } else { 7 })
+    expect_chains_hold(sheet, 20)
+    solution = solve(sheet)
+    _ = judge(solution)
+    if sheet.shape.quantities().any(it => solution.range(it).low >= 1_000_000_000) {
+      past_a_billion += 1
+    }
+  }
+
+  expect past_a_billion >= 15
 }

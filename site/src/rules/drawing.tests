@@ -83,6 +83,31 @@ pub fn fibration_up_to(seed: Int, longest: Side, most: Int) -> (Sheet, Tally) {
   (Sheet { ..sheet, is_fibration: true }, values)
 }
 
+// A fibration whose total space is nearly empty, so that each product feeds the next and the
+// numbers run away. It's often a contradiction.
+pub fn runaway_fibration(seed: Int, longest: Side) -> Sheet {
+  var rng = random.new(seed)
+  (columns, rows, first_page) =
+    (3 + rng.below(longest - 2), 3 + rng.below(longest - 2), min(rng.below(5), 2))
+  (is_right_open, is_top_open) = (rng.below(3) != 0, rng.below(3) != 0)
+  shape = Shape { columns, rows, first_page, is_right_open, is_top_open }
+  var sheet = Sheet { shape, is_fibration: true }
+  is_base_given = rng.below(2) == 0
+  for n in 1..(if is_base_given { columns } else { rows }) {
+    low = one_of(edit rng, [0, 0, 2, 1000, max_entry, max_entry])
+    given = if is_base_given { dimension(first_page, n, 0) } else { dimension(first_page, 0, n) }
+    sheet.entries[given] =
+      one_of(edit rng, [Range.exactly(low), Range.exactly(low), Range { low, high: max_entry }])
+  }
+
+  for n in 1..shape.diagonal_count() {
+    if rng.below(8) == 0 { continue }
+    sheet.entries[:total(n)] = Range { high: one_of(edit rng, [0, 0, 0, 0, 1, max_entry]) }
+  }
+
+  sheet
+}
+
 // Types some of a sequence's values, or ranges that reach less than `most` either side of them.
 fn described(edit rng: random.Rng, shape: Shape, values: Tally, most: Int) -> Sheet {
   // Out of 16, how much of each part of the sheet is typed, and how much of that is vague.
