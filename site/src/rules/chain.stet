@@ -1,7 +1,8 @@
 // Picks out of a ledger just the steps that one conclusion rests on.
+import ./law { sum_of }
 import ./ledger { Ledger }
 import ./range { Range }
-import ./rule { Rule }
+import ./rule { Rule, product_holds }
 import ./sequence { Values, is_product, is_sequence, value }
 import ./shape { Quantity }
 import ./sheet { Sheet }
@@ -25,25 +26,35 @@ spec fn Term.is_true(self, sheet: Sheet) -> Bool {
   sheet.forces(@quantity, @range) and (not @is_typed or sheet.entries.has(@quantity))
 }
 
-// A sum holds in every sequence, and a product in every fibration. Only a fibration has those.
-spec fn Link.balances(self, sheet: Sheet, values: Values) -> Bool {
-  if @rule is :sum(_) {
-    return not is_sequence(sheet.shape, values)
-      or @left.sum(term => value(values, term.quantity))
+spec fn Link.adds_up(self, sheet: Sheet) -> Bool {
+  every values: Values {
+    if is_sequence(sheet.shape, values) {
+      @left.sum(term => value(values, term.quantity))
         == @right.sum(term => value(values, term.quantity))
+    }
   }
+}
 
-  if not (sheet.is_fibration and @left.size == 1) { return false }
-  if not is_product(sheet.shape, values) { return true }
-  whole = value(values, @left[0].quantity)
-  if @rule is :corner(_) { return @right.is_empty() and whole == 1 }
-  @right.size == 2
-    and whole == value(values, @right[0].quantity) * value(values, @right[1].quantity)
+// A product is shown only on a fibration, and holds in every one.
+spec fn Link.multiplies_out(self, sheet: Sheet) -> Bool {
+  sheet.is_fibration
+    and @left.size == 1
+    and @right.size == (if @rule is :corner(_) { 0 } else { 2 })
+    and (every values: Values {
+      if is_product(sheet.shape, values) {
+        value(values, @left[0].quantity)
+          == (if @rule is :corner(_) {
+            1
+          } else {
+            value(values, @right[0].quantity) * value(values, @right[1].quantity)
+          })
+      }
+    })
 }
 
 // A link's equation holds, and so do its ranges in each sequence that agrees with the entries.
 spec fn Link.is_true(self, sheet: Sheet) -> Bool {
-  (every values: Values { @balances(sheet, values) })
+  (if @rule is :sum(_) { @adds_up(sheet) } else { @multiplies_out(sheet) })
     and (every term in @left { term.is_true(sheet) })
     and (every term in @right { term.is_true(sheet) })
     and (if @conclusion is some((quantity, range)) { sheet.forces(quantity, range) })
@@ -215,13 +226,27 @@ fn link_from(ledger: Ledger, drafts: [Draft], draft: Draft) -> Link {
   claim result.is_true(ledger.sheet)
 
   sides = draft.rule.sides()
-  left = sides.left.map(quantity => term_in(ledger, drafts, draft, quantity))
-  right = sides.right.map(quantity => term_in(ledger, drafts, draft, quantity))
+  left = terms_in(ledger, drafts, draft, sides.left)
+  right = terms_in(ledger, drafts, draft, sides.right)
+  if draft.rule is :product(cell) {
+    proof product_holds(ledger.sheet, cell)
+  }
 
   // A whole reads best before its parts.
   is_backward = draft.rule is :sum(_) and left.size > right.size
   (whole, parts) = if is_backward { (right, left) } else { (left, right) }
   Link { conclusion: draft.conclusion, rule: draft.rule, left: whole, right: parts }
+}
+
+fn terms_in(ledger: Ledger, drafts: [Draft], draft: Draft, side: [Quantity]) -> List<Term> {
+  proved require draft.is_true(ledger) and (every it in drafts { it.is_true(ledger) })
+  claim result.size == side.size and (every at in 0..side.size { result[at].quantity == side[at] })
+  claim every term in result { term.is_true(ledger.sheet) }
+  claim every values: Values {
+    result.sum(term => value(values, term.quantity)) == sum_of(values, side)
+  }
+
+  side.map(quantity => term_in(ledger, drafts, draft, quantity))
 }
 
 fn term_in(ledger: Ledger, drafts: [Draft], draft: Draft, quantity: Quantity) -> Term {

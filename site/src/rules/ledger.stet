@@ -1,8 +1,8 @@
 // The ranges that have been deduced from a sheet, and the steps that led to them.
 import ./law { sum_of }
 import ./range { Range }
-import ./rule { Rule }
-import ./sequence { Values, value }
+import ./rule { Rule, product_holds }
+import ./sequence { Values, is_first_cell, value }
 import ./shape { Cell, Quantity }
 import ./sheet { Ranges, Sheet, are_within, range_in }
 
@@ -44,18 +44,14 @@ pub fn Ledger.range(self, quantity: Quantity) -> Range { range_in(@ranges, quant
 
 // Sums alone miss nothing. Products can, until the first page is settled.
 pub fn Ledger.is_exact(self) -> Bool {
-  spec shape = @sheet.shape
   claim result
     == (not @sheet.is_fibration
-      or (every p in 0..shape.columns {
-        every q in 0..shape.rows {
-          @range(:dimension(Cell { page: shape.first_page, p, q })).only() is not none
-        }
+      or (every cell: Cell {
+        if is_first_cell(@sheet.shape, cell) { @range(:dimension(cell)).only() is not none }
       }))
 
-  not @sheet.is_fibration
-    or @sheet.shape.cells(@sheet.shape.first_page)
-      .all(it => @range(:dimension(it)).only() is not none)
+  if not @sheet.is_fibration { return true }
+  @sheet.shape.first_cells().all(cell => @range(:dimension(cell)).only() is not none)
 }
 
 // Narrows each of a rule's terms by what's known of the others.
@@ -73,7 +69,7 @@ pub fn Ledger.apply(edit self, rule: Rule) {
     }
     :corner(cell) => @narrow(:dimension(cell), Range.exactly(1), rule)
     :product(cell) => {
-      @narrow(:dimension(cell), range_of_product(@ranges, cell).capped(), rule)
+      @narrow(:dimension(cell), @base_times_fibre(cell).capped(), rule)
       @divide(cell, cell.in_base(), cell.in_fibre())
       @divide(cell, cell.in_fibre(), cell.in_base())
     }
@@ -91,9 +87,10 @@ fn Ledger.check(edit self, rule: Rule) {
 
 // What each side of a rule can come to.
 pub fn Ledger.weigh(self, rule: Rule) -> (Range, Range) {
+  proved require rule.applies_to(@sheet)
   claim every values: Values {
-    if rule.applies_to(@sheet) and @sheet.allows(values) {
-      any number: Int { result.0.has(number) and result.1.has(number) }
+    if @sheet.allows(values) {
+      not (result.0.is_above(result.1) or result.1.is_above(result.0))
     }
   }
 
@@ -101,7 +98,7 @@ pub fn Ledger.weigh(self, rule: Rule) -> (Range, Range) {
     :sum(equation) =>
       (range_of_sum(@ranges, equation.sides.left), range_of_sum(@ranges, equation.sides.right))
     :corner(cell) => (@range(:dimension(cell)), Range.exactly(1))
-    :product(cell) => (@range(:dimension(cell)), range_of_product(@ranges, cell))
+    :product(cell) => (@range(:dimension(cell)), @base_times_fibre(cell))
   }
 }
 
@@ -139,21 +136,18 @@ fn Ledger.divide(edit self, cell: Cell, factor: Cell, other: Cell) {
   claim identical(@sheet, old @sheet)
 
   if @clash is not none { return }
+  proof product_holds(@sheet, cell)
   found = @range(:dimension(cell)).divided_by(@range(:dimension(other)))
   @narrow(:dimension(factor), found.capped(), :product(cell))
   @check(:product(cell))
 }
 
-fn range_of_product(ranges: Ranges, cell: Cell) -> Range {
-  claim every values: Values {
-    if are_within(ranges, values) {
-      result.has(
-        value(values, :dimension(cell.in_base())) * value(values, :dimension(cell.in_fibre()))
-      )
-    }
-  }
+fn Ledger.base_times_fibre(self, cell: Cell) -> Range {
+  proved require Rule.product(cell).applies_to(@sheet)
+  claim @sheet.forces(:dimension(cell), result)
 
-  range_in(ranges, :dimension(cell.in_base())).times(range_in(ranges, :dimension(cell.in_fibre())))
+  proof product_holds(@sheet, cell)
+  @range(:dimension(cell.in_base())).times(@range(:dimension(cell.in_fibre())))
 }
 
 fn range_of_others(ranges: Ranges, terms: [Quantity], at: Size) -> Range {

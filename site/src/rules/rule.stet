@@ -1,6 +1,7 @@
 // What one step of deduction goes by.
 import ./equation { Equation }
 import ./law { Law, Sides }
+import ./sequence { Values, is_base_times_fibre, is_product }
 import ./shape { Cell, Shape }
 import ./sheet { Sheet }
 
@@ -23,6 +24,13 @@ pub fn Rule.applies_to(self, sheet: Sheet) -> Bool {
   }
 }
 
+pub proof fn product_holds(sheet: Sheet, cell: Cell) {
+  require Rule.product(cell).applies_to(sheet)
+  claim every values: Values {
+    if is_product(sheet.shape, values) { is_base_times_fibre(values, cell) }
+  }
+}
+
 // Unless it's a sum, the terms on the right are multiplied. The corner has none, which makes 1.
 pub fn Rule.sides(self) -> Sides {
   match self {
@@ -36,6 +44,6 @@ pub fn Rule.sides(self) -> Sides {
 }
 
 pub fn fibration_rules(shape: Shape) -> List<Rule> {
-  products = shape.cells(shape.first_page).filter(cell => not cell.is_on_axis()).reversed()
+  products = shape.first_cells().filter(cell => not cell.is_on_axis()).reversed()
   [Rule.corner(Cell { page: shape.first_page, p: 0, q: 0 })] + products.map(it => Rule.product(it))
 }

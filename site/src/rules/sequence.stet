@@ -124,18 +124,21 @@ pub spec fn is_sequence(shape: Shape, values: Values) -> Bool {
     })
 }
 
-pub spec fn at_start(shape: Shape, values: Values, p: Int, q: Int) -> Int {
-  value(values, :dimension(Cell { page: shape.first_page, p, q }))
+pub spec fn is_first_cell(shape: Shape, cell: Cell) -> Bool {
+  cell.page == shape.first_page and is_in_grid(shape, cell.p, cell.q)
+}
+
+pub spec fn is_base_times_fibre(values: Values, cell: Cell) -> Bool {
+  value(values, :dimension(cell))
+    == value(values, :dimension(Cell { ..cell, q: 0 }))
+      * value(values, :dimension(Cell { ..cell, p: 0 }))
 }
 
 // The grid's first page is its bottom row times its left column, and has 1 in the corner.
 pub spec fn is_product(shape: Shape, values: Values) -> Bool {
-  at_start(shape, values, 0, 0) == 1
-    and (every p in 0..shape.columns {
-      every q in 0..shape.rows {
-        at_start(shape, values, p, q)
-          == at_start(shape, values, p, 0) * at_start(shape, values, 0, q)
-      }
+  value(values, :dimension(Cell { page: shape.first_page, p: 0, q: 0 })) == 1
+    and (every cell: Cell {
+      if is_first_cell(shape, cell) { is_base_times_fibre(values, cell) }
     })
 }
 

@@ -1,7 +1,8 @@
 // The geometry of a stack of grids: which cells, arrows and diagonals it has.
 import json { Json }
 import ./sequence {
-  Values, diagonal_sum, final_page, goes_beyond, is_arrow, is_cell, is_quantity, top_degree, value,
+  Values, diagonal_sum, final_page, goes_beyond, is_arrow, is_cell, is_first_cell, is_quantity,
+  top_degree, value,
 }
 
 pub const max_side = 12
@@ -136,11 +137,20 @@ pub fn Shape.cells(self, page: Int) -> List<Cell> {
     every p in 0..@columns { result.has(Cell { page, p, q }) }
   }
 
-  claim every cell in result {
-    cell.page == page and 0 <= cell.p < @columns and 0 <= cell.q < @rows
-  }
+  claim every cell in result { cell.page == page }
 
   @cells_below(page, @rows)
+}
+
+pub fn Shape.first_cells(self) -> List<Cell> {
+  claim every cell: Cell { result.has(cell) == is_first_cell(self, cell) }
+
+  cells = @cells_below(@first_page, @rows)
+  prove every cell: Cell {
+    if is_first_cell(self, cell) { cells.has(Cell { page: @first_page, p: cell.p, q: cell.q }) }
+  }
+
+  cells
 }
 
 // A page's cells, after those over an open top edge whose arrows may come down into the grid.

@@ -6,8 +6,8 @@ import ./law { Law, all_laws, turns }
 import ./ledger { Ledger }
 import ./network { Network }
 import ./range { Range, max_count }
-import ./rule { Rule, fibration_rules }
-import ./sequence { Values, value }
+import ./rule { Rule, fibration_rules, product_holds }
+import ./sequence { Values, is_first_cell, value }
 import ./shape { Cell, Quantity }
 import ./sheet { Sheet, range_in }
 import ./witness { is_witness }
@@ -82,17 +82,16 @@ pub fn Solution.range(self, quantity: Quantity) -> Range {
 }
 
 // On a fibration with no contradiction, a settled first page is exactly base times fibre.
-pub proof fn settled_page_multiplies_out(solution: Solution, p: Int, q: Int) {
-  spec (shape, page) = (solution.sheet.shape, solution.sheet.shape.first_page)
-
+pub proof fn settled_page_multiplies_out(solution: Solution, cell: Cell) {
   require solution.sheet.is_fibration and not solution.is_contradiction()
-  require solution.ledger.is_exact() and 0 <= p < shape.columns and 0 <= q < shape.rows
-
-  claim solution.range(:dimension(Cell { page, p: 0, q: 0 })).only() == 1
-  claim solution.range(:dimension(Cell { page, p, q })).only() is some(whole)
-    and solution.range(:dimension(Cell { page, p, q: 0 })).only() is some(base)
-    and solution.range(:dimension(Cell { page, p: 0, q })).only() is some(fibre)
+  require solution.ledger.is_exact() and is_first_cell(solution.sheet.shape, cell)
+  claim solution.range(:dimension(Cell { ..cell, p: 0, q: 0 })).only() == 1
+  claim solution.range(:dimension(cell)).only() is some(whole)
+    and solution.range(:dimension(Cell { ..cell, q: 0 })).only() is some(base)
+    and solution.range(:dimension(Cell { ..cell, p: 0 })).only() is some(fibre)
     and whole == base * fibre
+
+  product_holds(solution.sheet, cell)
 }
 
 pub fn solve(sheet: Sheet) -> Solution {
@@ -148,7 +147,7 @@ fn go_back_and_forth(edit ledger: Ledger, edit network: Network) {
   claim identical(ledger.sheet, old ledger.sheet)
 
   shape = copy ledger.sheet.shape
-  first_page = shape.cells(shape.first_page).map(cell => Quantity.dimension(cell))
+  first_page = shape.first_cells().map(cell => Quantity.dimension(cell))
   (products, sums) = (fibration_rules(shape), simple_arguments(ledger.sheet))
   for round in 0..max_rounds {
     steps_before = ledger.steps.size

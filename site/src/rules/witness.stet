@@ -90,7 +90,7 @@ fn multiplies_out(shape: Shape, values: Values) -> Bool {
   claim if result { is_product(shape, values) }
 
   read_value(values, :dimension(Cell { page: shape.first_page, p: 0, q: 0 })) == 1
-    and shape.cells(shape.first_page).all(cell => {
+    and shape.first_cells().all(cell => {
       base = read_value(values, :dimension(cell.in_base()))
       read_value(values, :dimension(cell)) == base * read_value(values, :dimension(cell.in_fibre()))
     })
