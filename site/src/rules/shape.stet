@@ -145,12 +145,7 @@ pub fn Shape.cells(self, page: Int) -> List<Cell> {
 pub fn Shape.first_cells(self) -> List<Cell> {
   claim every cell: Cell { result.has(cell) == is_first_cell(self, cell) }
 
-  cells = @cells_below(@first_page, @rows)
-  prove every cell: Cell {
-    if is_first_cell(self, cell) { cells.has(Cell { page: @first_page, p: cell.p, q: cell.q }) }
-  }
-
-  cells
+  @cells_below(@first_page, @rows)
 }
 
 // A page's cells, after those over an open top edge whose arrows may come down into the grid.

@@ -25,6 +25,7 @@ spec fn are_in_the_way(sheet: Sheet, named: [Quantity], rests_on_fibration: Bool
   (every entry in named { sheet.entries.has(entry) })
     and (sheet.is_fibration or not rests_on_fibration)
     and not can_degenerate(sheet)
+    and not can_degenerate(sheet.keeping(named))
     and not can_degenerate(sheet.part(named, rests_on_fibration))
 }
 
