@@ -1075,3 +1075,13 @@ test "a sheet that was saved before the switches opens with all three off" {
   expect shown(tab, "E2(0,0)") == "4" and tab.is_visible("Replaced sheets")
   expect not ["Goes on rightward", "Goes on upward", "Fibration"].any(it => tab.is_checked(it))
 }
+
+test "long ranges widen a tall grid's columns, and its rows stay short" {
+  set_time_limit(120s)
+  tab = start_sheet("1 0 2 0 1", "1 {"? ".repeat(11)}...", 2, totals: "1 {"0 ".repeat(15)}")
+  tab.click("E3")
+  expect shown(tab, "E3(4,11)") == "0–5064"
+  expect tab.bounding_box("E3(0,0)").y - tab.bounding_box("E3(0,1)").y < 52.0
+  fields = tab.bounding_boxes(css(".board input"))
+  expect fields.all(box => fields.count(other => other.overlaps(box)) == 1)
+}

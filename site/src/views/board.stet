@@ -4,7 +4,7 @@ import ../rules/shape { Cell }
 import ./field { Field, room_for, standing }
 
 // These are in the drawing's own units. A cell's box is smaller than its step, to leave a gap.
-const step_x = 100.0
+const least_step_x = 100.0
 const step_y = 76.0
 const axis_room = 36.0
 const label_room = 22.0
@@ -15,26 +15,31 @@ const box_reach_y = 24.0
 const narrowest_column = 4.25
 
 // A grid with this many rows is drawn at its smallest, as a wide one is, to keep it on the screen.
+// Long numbers then widen its columns, and leave its rows as they are.
 const tall_rows = 7
 
 type Point { x: F64, y: F64 }
 
+live is_tall = desk.shape.rows >= tall_rows
+live room = column_room(desk.page)
+live stretch = if @is_tall { @room / narrowest_column } else { 1.0 }
+live step_x = least_step_x * @stretch
 live margin = axis_room + (if desk.sheet.is_fibration { label_room } else { 0.0 })
 live is_product_page = desk.sheet.is_fibration and desk.page == desk.shape.first_page
 
 // The drawing goes on past an open edge, far enough to have the middle of each arrow that crosses.
 live reach = if desk.page == desk.shape.last_page() { 1 } else { max(desk.page, 1) }
-live right_band = if desk.shape.is_right_open { step_x * (F64(@reach) / 2.0 + 0.25) } else { 0.0 }
+live right_band = if desk.shape.is_right_open { @step_x * (F64(@reach) / 2.0 + 0.25) } else { 0.0 }
 live top_band = if desk.shape.is_top_open { step_y * F64(max(@reach - 1, 1)) / 2.0 } else { 0.0 }
 
-live right_edge = @margin + step_x * F64(desk.shape.columns)
+live right_edge = @margin + @step_x * F64(desk.shape.columns)
 live bottom_edge = @top_band + step_y * F64(desk.shape.rows)
 live width = @right_edge + @right_band
 live height = @bottom_edge + @margin
 
 fn center(cell: Cell) -> Point {
   Point {
-    x: @margin + step_x * (F64(cell.p) + 0.5),
+    x: @margin + @step_x * (F64(cell.p) + 0.5),
     y: @bottom_edge - step_y * (F64(cell.q) + 0.5),
   }
 }
@@ -47,7 +52,7 @@ fn along(cell: Cell, fraction: F64) -> Point {
 
 // The fraction of an arrow that the box at each end covers.
 fn covered(cell: Cell) -> F64 {
-  across = step_x * F64(cell.page) / box_reach_x
+  across = @step_x * F64(cell.page) / (box_reach_x * @stretch)
   down = step_y * F64((cell.page - 1).abs()) / box_reach_y
   1.0 / max(across, down)
 }
@@ -82,8 +87,8 @@ pub view Board() {
   <div class="board-scroller" tabindex="0" role="group" aria-label="Grid">
     <div
       class="board"
-      style.width="{if desk.shape.rows >= tall_rows { 0 } else { 100 }}%"
-      style.min-width="{@width / step_x * column_room(desk.page)}rem"
+      style.width="{if @is_tall { 0 } else { 100 }}%"
+      style.min-width="{@width / @step_x * @room}rem"
       style.max-width="{@width * 1.1}px"
     >
       <svg viewBox="0 0 {@width} {@height}" aria-hidden="true">
@@ -115,9 +120,9 @@ view Square(cell: Cell) {
     class="square"
     class.factor={@is_product_page and cell.is_on_axis()}
     class.lit={@lit_diagonal == cell.p + cell.q}
-    x="{center(cell).x - step_x / 2.0}"
+    x="{center(cell).x - @step_x / 2.0}"
     y="{center(cell).y - step_y / 2.0}"
-    width="{step_x}"
+    width="{@step_x}"
     height="{step_y}"
   />
 }
