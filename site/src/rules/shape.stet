@@ -227,7 +227,7 @@ pub fn Shape.ranks(self) -> List<Quantity> {
   ranks.sorted_by(it => it.order())
 }
 
-fn Shape.ranks_on(self, page: Int) -> List<Quantity> {
+pub fn Shape.ranks_on(self, page: Int) -> List<Quantity> {
   claim every quantity: Quantity {
     result.has(quantity) == (quantity is :rank(cell) and cell.page == page and @has(quantity))
   }
