@@ -38,6 +38,9 @@ main { display: grid; grid-template-columns: minmax(0, 1fr) 24rem; gap: 1.25rem;
 .pages { display: flex; gap: .5rem; padding: 2px; overflow-x: auto; border: 0; box-shadow: none }
 .pages [role=tab] { flex: none; gap: .5rem; height: auto; margin: 0; padding: .4rem .7rem; border: 1px solid var(--rule); border-radius: .5rem; box-shadow: none; font-size: 1.05rem }
 .pages [role=tab][aria-selected=true] { border-color: var(--forced); background: var(--forced-wash); color: var(--forced) }
+.page-name { display: grid; justify-items: center; line-height: 1.2 }
+/* The mark takes no width, or a click that ends an entry would move the tabs under the pointer. */
+.final-mark { display: flex; justify-content: center; width: 0; color: var(--forced); font-size: .8rem; line-height: 1 }
 .pages .miniature { width: 4rem; height: 2.75rem }
 .miniature circle { fill: var(--ink) }
 .miniature circle.undecided { fill: var(--open) }
@@ -111,6 +114,8 @@ main { display: grid; grid-template-columns: minmax(0, 1fr) 24rem; gap: 1.25rem;
 .findings h3 { margin: 1rem 0 .4rem; color: var(--pencil); font-size: .8rem; font-weight: 400 }
 .findings p { margin: .4rem 0; color: var(--pencil); font-size: .85rem }
 .findings .caveat { color: var(--open) }
+.findings .degeneration { margin: 0 0 .6rem; color: var(--open); font: 1.05rem/1.5 var(--serif) }
+.degeneration button { color: var(--forced); font: inherit }
 .why h2 { color: var(--forced) }
 .contradiction { border-color: var(--wrong) }
 .contradiction h2 { color: var(--wrong) }

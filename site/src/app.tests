@@ -38,9 +38,15 @@ fn open_sheet(sheet: Sheet) -> BrowserTab {
   tab
 }
 
+// Goes by the tab's name, whether or not it's marked "= E∞".
+fn turn_to(tab: BrowserTab, shape: Shape, page: Int) {
+  name = "E{wording.page_name(shape, page)}"
+  tab.click(if tab.texts(css("[role=tab]")).has(name) { name } else { "{name} = E∞" })
+}
+
 // Turns to a page, and gives the quantities that then have a field, with their names.
 fn fields_on(tab: BrowserTab, shape: Shape, page: Int) -> List<(Quantity, Text)> {
-  tab.click("E{wording.page_name(shape, page)}")
+  turn_to(tab, shape, page)
   shape.quantities()
     .map(it => (it, wording.name(shape, it)))
     .filter(((_, name)) => tab.count(css("input[aria-label='{name}']")) == 1)
@@ -463,7 +469,7 @@ test "each arrow that may act has a field, which shows its chain in full" {
   sheet = small_sheet(each(0..8))
   (tab, shape, solution) = (open_sheet(sheet), sheet.shape, solve(sheet))
   for page in shape.first_page..shape.last_page() {
-    tab.click("E{page}")
+    turn_to(tab, shape, page)
     for rank in shape.ranks().filter(it => it is :rank(cell) and cell.page == page) {
       if solution.range(rank).is_zero() { continue }
       tab.click(wording.name(shape, rank))
@@ -658,20 +664,26 @@ test "the entries that a cell rests on can be reached from the keyboard" {
   tab.click("E∞")
   tab.focus("E∞(0,1)")
   tab.press("shift+enter")
-  for _ in 0..2 { tab.press("tab") }
+  for _ in 0..3 { tab.press("tab") }
   expect tab.texts(css(".why h2 .sr-only")) == ["E∞(0,1) = 0"]
   expect tab.is_focused("H1 = 0")
 }
 
 test "from any field, the keyboard reaches each entry of its explanation, and comes back" {
   set_time_limit(120s)
-  sheet = each(Example.hopf, Example.circle_bundle).sheet()
+  example = each(Example.hopf, Example.circle_bundle)
+  sheet = example.sheet()
   tab = open_sheet(sheet)
   for page in [sheet.shape.first_page, sheet.shape.last_page()] {
     for (_, name) in fields_on(tab, sheet.shape, page) {
       tab.focus(name)
       entries = tab.texts(css(".findings .chip .sr-only"))
       tab.press("shift+enter")
+      if example == :hopf {
+        tab.press("tab")
+        expect tab.is_focused("Degenerates at page 3")
+      }
+
       for entry in entries {
         tab.press("tab")
         expect tab.texts(css(".chip:focus .sr-only")) == [entry]
@@ -1084,4 +1096,90 @@ test "long ranges widen a tall grid's columns, and its rows stay short" {
   expect tab.bounding_box("E3(0,0)").y - tab.bounding_box("E3(0,1)").y < 52.0
   fields = tab.bounding_boxes(css(".board input"))
   expect fields.all(box => fields.count(other => other.overlaps(box)) == 1)
+}
+
+fn degeneration_line(tab: BrowserTab) -> List<Text> { tab.texts(css(".degeneration")) }
+
+fn lit_tab(tab: BrowserTab) -> List<Text> { tab.texts(css("[role=tab][aria-selected=true]")) }
+
+test "the Hopf fibration degenerates at E∞, which is given by its number and isn't marked" {
+  tab = open_example(:hopf)
+  expect degeneration_line(tab) == ["Degenerates at page 3"] and page_names(tab) == "E2 E∞"
+  tab.click("Degenerates at page 3")
+  expect lit_tab(tab) == ["E∞"]
+}
+
+test "the line opens the marked page by mouse or keyboard, and leaves nothing to undo" {
+  tab = open_tab("/")
+  enter(tab, "Title", "Mine")
+  before = saved_sheet(tab)
+  tab.click("Examples")
+  tab.click(Example.flags.title)
+  expect page_names(tab) == "E2 E3 = E∞ E∞"
+  expect tab.name_of(css("[role=tab]:nth-child(2)")) == "E3 = E∞"
+  match each("mouse", "enter", "space") {
+    "mouse" => tab.click("Degenerates at page 3")
+    key => tab.press_in("Degenerates at page 3", key)
+  }
+
+  expect lit_tab(tab) == ["E3 = E∞"] and saved_sheet(tab) == Example.flags.sheet()
+  tab.click("Undo")
+  expect saved_sheet(tab) == before
+}
+
+test "the line and the mark follow each change, and go during a contradiction" {
+  tab = start_sheet("1 0 1", "1 1", 2, totals: "1 1 1 1")
+  expect degeneration_line(tab) == ["Degenerates at page 2"] and page_names(tab) == "E2 = E∞ E∞"
+  enter(tab, "H1", "0")
+  expect tab.count(css(".contradiction")) == 1
+  expect degeneration_line(tab).is_empty() and page_names(tab) == "E2 E∞"
+  enter(tab, "H2", "0")
+  expect degeneration_line(tab) == ["Degenerates at page 3"] and page_names(tab) == "E2 E∞"
+  for _ in 0..2 { tab.click("Undo") }
+  expect degeneration_line(tab) == ["Degenerates at page 2"] and page_names(tab) == "E2 = E∞ E∞"
+  for _ in 0..2 { tab.click("Redo") }
+  expect degeneration_line(tab) == ["Degenerates at page 3"] and page_names(tab) == "E2 E∞"
+  for _ in 0..2 { tab.click("Undo") }
+  tab.reload()
+  expect degeneration_line(tab) == ["Degenerates at page 2"] and page_names(tab) == "E2 = E∞ E∞"
+}
+
+test "a sequence can degenerate at page 0 or page 1" {
+  (first_page, totals, page, tabs) =
+    each((0, "1 2 1", 0, "E0 = E∞ E1 E∞"), (1, "1 2 1", 1, "E1 = E∞ E∞"), (1, "1 1 0", 2, "E1 E∞"))
+  tab = start_sheet("1 1", "1 1", first_page, totals: totals)
+  expect degeneration_line(tab) == ["Degenerates at page {page}"] and page_names(tab) == tabs
+}
+
+test "a sequence with an open edge degenerates after its longest arrows, if one of them acts" {
+  (example, page, tabs) =
+    each((Example.loop_space, 4, "E2 E3 E∞"), (Example.projective_space, 3, "E2 E∞"))
+  tab = open_example(example)
+  expect degeneration_line(tab) == ["Degenerates at page {page}"] and page_names(tab) == tabs
+}
+
+test "until the page is forced, the line gives its limits, and there's nothing to press or mark" {
+  tab = open_tab("/")
+  expect degeneration_line(tab) == ["Degenerates somewhere from page 3 to page 5"]
+  expect tab.count(css(".degeneration button, .final-mark")) == 0
+  for name in ["d2(2,1)", "d2(2,4)"] { enter(tab, name, "0") }
+  expect degeneration_line(tab) == ["Degenerates at page 5"]
+  expect page_names(tab) == "E2 E3 E4 E5 = E∞ E∞"
+}
+
+test "what may happen beyond an open edge keeps the page from being named" {
+  tab = open_example(:flags)
+  tab.click("Goes on upward")
+  expect degeneration_line(tab) == ["Degenerates somewhere from page 3 to page 7"]
+  tab.click("Goes on rightward")
+  expect degeneration_line(tab) == ["Degenerates no sooner than page 3, if at all"]
+  expect tab.count(css(".degeneration button, .final-mark")) == 0
+}
+
+test "the mark moves no tab, so a click that ends an entry lands where it was aimed" {
+  tab = start_sheet("1 0 1", "1 1", 2, totals: "1 1 1 1")
+  marked = tab.bounding_boxes(css("[role=tab]"))
+  expect is_inside(tab.bounding_box(css(".final-mark > *")), marked[0])
+  enter(tab, "H1", "0")
+  expect tab.bounding_boxes(css("[role=tab]")) == marked
 }

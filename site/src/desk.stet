@@ -2,6 +2,7 @@
 import storage
 import extra/undo
 import widgets/toasts
+import ./rules/degeneration { conclude }
 import ./rules/editing { carried }
 import ./rules/examples { Example }
 import ./rules/replaced { is_worth_keeping, set_aside }
@@ -30,6 +31,7 @@ pub live sheet = @saved.value
 pub live shape = @sheet.shape
 pub live solution = solve(@sheet)
 pub live culprits = @solution.culprits()
+pub live outcome = conclude(@solution)
 
 pub var history = undo.History<Sheet>.new()
 

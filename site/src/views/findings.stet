@@ -1,13 +1,13 @@
 // The panel beside the sheet, which says what follows from the entries and why.
 import ../desk
 import ../rules/chain { explain, explain_clash }
+import ../rules/range { Range }
 import ../rules/shape { Quantity }
-import ../rules/verdict { judge }
 import ../wording
 import ./field { focus_selected }
 import ./steps { Chip, Statement, Steps }
 
-live verdict = judge(desk.solution)
+live verdict = desk.outcome.verdict
 live open_count = desk.shape.ranks().count(rank => desk.solution.range(rank).only() is none)
 
 pub view Findings() {
@@ -44,6 +44,7 @@ view Summary() {
         }
       </h2>
     </div>
+    if desk.outcome.degenerates_at is some(pages) { <Degeneration pages={pages}/> }
     if @verdict is :these_must_act(ranks) {
       <div class="chips acting">
         for rank in ranks key rank.order() {
@@ -77,6 +78,18 @@ view Summary() {
       <span class="wide-only">" Shift+Enter comes here from a field, and Escape goes back."</span>
     </p>
   </section>
+}
+
+view Degeneration(pages: Range) {
+  <p class="degeneration">
+    if pages.only() is some(page) {
+      <button class="link" on.click={desk.turn_to(page)}>"Degenerates at page {page}"</button>
+    } else if pages.high is some(latest) {
+      "Degenerates somewhere from page {pages.low} to page {latest}"
+    } else {
+      "Degenerates no sooner than page {pages.low}, if at all"
+    }
+  </p>
 }
 
 view Entries(entries: [Quantity]) {

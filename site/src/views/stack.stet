@@ -7,6 +7,7 @@ import ./field { standing }
 pub view Stack() {
   live first = desk.shape.first_page
   live pages = List.filled_by(desk.shape.last_page() - @first + 1, turned => Int(@first + turned))
+  live degenerate_page = desk.outcome.degenerates_at?.only()
 
   <tabs.Tabs
     id="pages"
@@ -17,7 +18,12 @@ pub view Stack() {
     on.select={desk.turn_to(value)}
   >
     view label(page) {
-      <span class="math"><i>"E"</i><sub>{wording.page_name(desk.shape, page)}</sub></span>
+      <span class="math page-name">
+        <span><i>"E"</i><sub>{wording.page_name(desk.shape, page)}</sub></span>
+        if @degenerate_page == page and page != desk.shape.last_page() {
+          <span class="final-mark"><span>" = " <i>"E"</i><sub>"∞"</sub></span></span>
+        }
+      </span>
       <Miniature page={page}/>
     }
   </tabs.Tabs>
