@@ -5,9 +5,12 @@ import ./desk
 import ./views/board { Board }
 import ./views/findings { Findings }
 import ./views/stack { Stack }
+import ./views/tab_row { MeasuredTabRow, TabRow }
 import ./views/toolbar { SheetBar, Toolbar }
 import ./views/totals { Totals }
 import ./wording
+
+with TabRow = MeasuredTabRow {}
 
 // A field is kept when it's left, but closing or hiding the page doesn't count as leaving it.
 fn keep_typing_on_exit() {

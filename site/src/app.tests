@@ -11,7 +11,14 @@ import ./rules/sheet { Sheet }
 import ./rules/solver { solve }
 import ./wording
 
-with test_tabs
+with test_tabs, TabRow = StillTabRow {}
+
+// Measuring the tabs would move every test to Chromium, so that's left to views/tab_row.tests.
+type StillTabRow {}
+
+StillTabRow is TabRow {
+  fn show_open_tab(self) {}
+}
 
 fn open_example(example: Example) -> BrowserTab {
   tab = open_tab("/")
@@ -20,7 +27,7 @@ fn open_example(example: Example) -> BrowserTab {
   tab
 }
 
-fn start_sheet(base: Str, fibre: Str, first_page: Int, totals: Str = "") -> BrowserTab {
+pub fn start_sheet(base: Str, fibre: Str, first_page: Int, totals: Str = "") -> BrowserTab {
   tab = open_tab("/")
   tab.click("New sheet")
   tab.type("Base", base)
@@ -695,7 +702,7 @@ test "from any field, the keyboard reaches each entry of its explanation, and co
   }
 }
 
-fn is_scrolled_into_view(tab: BrowserTab, part: Str, scroller: Str) -> Bool {
+pub fn is_scrolled_into_view(tab: BrowserTab, part: Str, scroller: Str) -> Bool {
   (inner, outer) = (tab.bounding_box(css(part)), tab.bounding_box(css(scroller)))
   outer.x - 1.0 <= inner.x and inner.x + inner.width <= outer.x + outer.width + 1.0
 }
@@ -1098,9 +1105,9 @@ test "long ranges widen a tall grid's columns, and its rows stay short" {
   expect fields.all(box => fields.count(other => other.overlaps(box)) == 1)
 }
 
-fn degeneration_line(tab: BrowserTab) -> List<Text> { tab.texts(css(".degeneration")) }
+pub fn degeneration_line(tab: BrowserTab) -> List<Text> { tab.texts(css(".degeneration")) }
 
-fn lit_tab(tab: BrowserTab) -> List<Text> { tab.texts(css("[role=tab][aria-selected=true]")) }
+pub fn lit_tab(tab: BrowserTab) -> List<Text> { tab.texts(css("[role=tab][aria-selected=true]")) }
 
 test "the Hopf fibration degenerates at E∞, which is given by its number and isn't marked" {
   tab = open_example(:hopf)

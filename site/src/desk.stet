@@ -40,6 +40,9 @@ pub var history = undo.History<Sheet>.new()
 var chosen_page = 0
 var chosen: (Quantity, Shape)? = none
 
+// Opening the page that's already open counts too, since its tab may have been scrolled away.
+pub var times_opened = 0
+
 // The grid can change under what was chosen, so these keep to what it has now.
 pub live page = @chosen_page.clamp(@shape.first_page, @shape.last_page())
 
@@ -51,13 +54,25 @@ pub live selected: Quantity? = if @chosen is some((quantity, grid))
   none
 }
 
-pub fn turn_to(number: Int) {
+fn choose_page(number: Int) {
   @chosen_page = if number == @shape.last_page() { max_page } else { number }
 }
 
-pub fn select(quantity: Quantity) {
+pub fn turn_to(number: Int) {
+  choose_page(number)
+  @times_opened += 1
+}
+
+// Picks a field of the page that's open.
+pub fn pick(quantity: Quantity) {
   @chosen = (quantity, @shape)
-  if quantity is :dimension(cell) | :rank(cell) { turn_to(cell.page) }
+  if quantity is :dimension(cell) | :rank(cell) { choose_page(cell.page) }
+}
+
+// Picks a quantity from elsewhere, and opens its page.
+pub fn select(quantity: Quantity) {
+  pick(quantity)
+  if quantity is :dimension(_) | :rank(_) { @times_opened += 1 }
 }
 
 // Every change to the sheet comes through here, so that it can be undone.
@@ -80,6 +95,7 @@ pub fn open(next: Sheet) {
   change_to(next)
   @chosen = none
   @chosen_page = 0
+  @times_opened += 1
 }
 
 pub fn forget_replaced() { @saved_replaced.set([]) }

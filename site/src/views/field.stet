@@ -105,7 +105,7 @@ pub view Field(quantity: Quantity) {
       placeholder={@range.text()}
       value={@typed}
       on.focus={
-        desk.select(quantity)
+        desk.pick(quantity)
         select_text(event.handle)
       }
       on.change={

@@ -3,11 +3,19 @@ import widgets/tabs
 import ../desk
 import ../wording
 import ./field { standing }
+import ./tab_row { TabRow }
 
 pub view Stack() {
   live first = desk.shape.first_page
   live pages = List.filled_by(desk.shape.last_page() - @first + 1, turned => Int(@first + turned))
   live degenerate_page = desk.outcome.degenerates_at?.only()
+
+  task follow_open_page {
+    restart on desk.page, desk.times_opened
+
+    await next_draw()
+    TabRow.show_open_tab()
+  }
 
   <tabs.Tabs
     id="pages"
