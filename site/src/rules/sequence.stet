@@ -147,6 +147,33 @@ pub spec fn degenerates(shape: Shape, values: Values) -> Bool {
   every cell: Cell { rank_out(shape, values, cell) == 0 }
 }
 
+// No arrow with an end in the grid acts on this page, or on a later one.
+pub spec fn is_quiet_from(shape: Shape, values: Values, page: Int) -> Bool {
+  every cell: Cell {
+    if cell.page >= page { rank_out(shape, values, cell) == 0 }
+  }
+}
+
+// Whether an arrow leaves here that has both its ends beyond an open edge. It may have any rank.
+pub spec fn is_out_of_sight(shape: Shape, from: Cell) -> Bool {
+  r = from.page
+  can_hold(shape, from.p, from.q)
+    and can_hold(shape, from.p + r, from.q - (r - 1))
+    and not arrow_fits(shape, r, from.p, from.q)
+}
+
+// A page from which no arrow acts is the same as E∞.
+pub proof fn quiet_page_is_final(shape: Shape, values: Values, cell: Cell) {
+  require is_sequence(shape, values) and is_cell(shape, cell)
+  require is_quiet_from(shape, values, cell.page)
+  decreases final_page(shape) - cell.page
+  claim held(shape, values, cell) == held(shape, values, Cell { ..cell, page: final_page(shape) })
+
+  if cell.page < final_page(shape) {
+    quiet_page_is_final(shape, values, Cell { ..cell, page: cell.page + 1 })
+  }
+}
+
 pub proof fn no_cell_is_overdrawn(shape: Shape, values: Values, cell: Cell) {
   require is_sequence(shape, values)
 
