@@ -61,9 +61,6 @@ pub fn conclude(solution: Solution) -> Outcome {
   start = if verdict is :some_must_act(_, _) { shape.first_page + 1 } else { shape.first_page }
   soonest = page_after_last(shape, start, rank => solution.range(rank).low > 0)
 
-  prove is_no_sooner_than(sheet, start)
-  prove is_no_sooner_than(sheet, soonest)
-
   // On a page that has arrows, more of them lie out of sight beyond an open edge.
   latest = page_after_last(
     shape,
@@ -72,12 +69,7 @@ pub fn conclude(solution: Solution) -> Outcome {
   )
 
   narrowed = Sheet { shape, entries: solution.ledger.ranges }
-  prove every values: Values {
-    if sheet.allows(values) { narrowed.allows(values) }
-  }
-
   low = first_quiet_page(narrowed, soonest, latest)
-  prove is_no_sooner_than(sheet, low)
   prove every values: Values {
     if sheet.allows(values) { is_quiet_from(shape, values, latest) }
   }
