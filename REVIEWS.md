@@ -32,3 +32,33 @@ These follow README.md or the ticket, or come with a warning, but could hurt a u
 - **With storage full, New sheet overwrites the only saved copy of the old one.** The page says "Your changes couldn't be saved on this device", yet lists the old sheet under **Replaced sheets**. After a reload there's only the new one. Should it refuse to replace a sheet that it can't keep?
 - **Fill blanks with 0 can make a contradiction.** On a blank grid with totals `1 1`, it zeroes both cells of diagonal 1. Undo mends it. Should it warn first?
 - **On a phone, pressing the line can seem to do nothing.** In the ticket's case 6, at 390 by 800, scroll down to the line and press it. E∞ opens, but the tabs stay above the window, which the ticket says not to move. Should it move there?
+
+## 2027-01-09, a second review, of ca7cdec
+
+This one looked mostly at typing. It found two bugs there, and no wrong deduction from the entries that the page had kept.
+
+### What was tried
+
+- About 2,000 random steps with the mouse and keys, on the built page in Chromium, at three window sizes. The saved entries, Undo and Redo matched a separate model, and after every third step the page was compared with a fresh load of the same sheet. Nothing differed.
+- Several entries in a row in one field, the browser's own Ctrl+Z and Ctrl+Y, taps on a phone, and changing tabs from a field, a switch or the dialog.
+- Odd lists in **New sheet**, 200 replaced sheets, long titles and blocked storage.
+- 11 fibrations, most with known answers, such as ΩS², ΩS⁴, HP^∞ and SU(3). No range ruled out the known answer.
+- 86,500 more drawn fibrations, most of them small, run natively. None panicked. On 33 large ones in Chromium, with chains of up to 166 steps, loading or picking a field took at most 0.4 s.
+
+### Bugs
+
+1. **After an arrow key that has nowhere to go, putting a field's old value back is silently ignored.**
+   - Input: New sheet, with base `1 0 1`, fibre `1 1` and totals `1 1`. Click H1, type 0 and press Down. Then type 1 and press Enter.
+   - Right: H1 is 1, with "No arrow has to act" and "Degenerates at page 2", as happens if Enter is pressed in place of Down. README.md says that Enter or leaving the field keeps what's typed.
+   - Seen: the field shows 1, but the findings still say "1 arrow must act" and "Degenerates at page 3". On leaving the field it goes back to 0, with no notice, and 0 is what's saved.
+   - It also happens with Up in a total, in a cell or a rank at the grid's edge, and with Tab in place of Enter. Erasing is ignored in the same way if the field began blank: type 0 in H2, and press Down, Backspace and Enter.
+2. **Ctrl+Z can join an erased number to the one that a field now holds, even on another sheet.**
+   - Input: open the example "Hopf fibration S¹ → S³ → S²". Click H3, and press Backspace and Enter. Open the example "T² → SU(3) → flag manifold", whose notice says "Undo brings back the sheet that you had", and press Ctrl+Z. Then click the E∞ tab.
+   - Right: either the earlier sheet comes back or nothing changes. H3 was never 11 on either sheet.
+   - Seen: H3 becomes 11, which is saved, and the page says "These 4 entries contradict each other". Erasing H3, pressing the **Undo** button and then Ctrl+Z gives 11 too.
+
+### For the owner to decide
+
+- **Clicking the field that's already picked makes typing add to it.** Type 6 in a cell and press Enter. Click the middle of that cell, type 7 and press Enter, and it holds 67. That's how a caret is placed, but README.md says that after you pick a field, typing replaces what it holds. Should it replace here too?
+- **An empty place between commas is skipped.** A base of `1,,1` or `1, ,1` starts a sheet of 2 columns, so the last class lands in degree 1, with no warning. Should it be refused, or read as `?`?
+- **Resizing can take you off E∞.** On a blank sheet, open E4 and press **Remove a column**, which leaves you on E∞. **Add a column** then goes back to E4, though README.md says that you stay on E∞ if you're looking at it. Which is wanted?
