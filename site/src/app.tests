@@ -14,13 +14,13 @@ import ./wording
 with test_tabs, TabRow = StillTabRow {}
 
 // Measuring the tabs would move every test to Chromium, so that's left to views/tab_row.tests.
-type StillTabRow {}
+pub data StillTabRow {}
 
-StillTabRow is TabRow {
+pub StillTabRow is TabRow {
   fn show_open_tab(self) {}
 }
 
-fn open_example(example: Example) -> BrowserTab {
+pub fn open_example(example: Example) -> BrowserTab {
   tab = open_tab("/")
   tab.click("Examples")
   tab.click(example.title)
@@ -38,7 +38,7 @@ pub fn start_sheet(base: Str, fibre: Str, first_page: Int, totals: Str = "") -> 
   tab
 }
 
-fn open_sheet(sheet: Sheet) -> BrowserTab {
+pub fn open_sheet(sheet: Sheet) -> BrowserTab {
   tab = open_tab("/")
   tab.store(:local, "sheet", json.encode(sheet))
   tab.reload()
@@ -59,13 +59,13 @@ fn fields_on(tab: BrowserTab, shape: Shape, page: Int) -> List<(Quantity, Text)>
     .filter(((_, name)) => tab.count(css("input[aria-label='{name}']")) == 1)
 }
 
-fn enter(tab: BrowserTab, name: Str, text: Str) {
+pub fn enter(tab: BrowserTab, name: Str, text: Str) {
   tab.type(name, text)
   tab.press("enter")
 }
 
 // What's seen in a field: anything that's drawn over it, or else its text, or else its placeholder.
-fn shown(tab: BrowserTab, name: Str) -> Text {
+pub fn shown(tab: BrowserTab, name: Str) -> Text {
   if tab.texts(css("input[aria-label='{name}'] + *")) is [over] { return over }
   if tab.value(name).is_empty() {
     tab.attribute(name, "placeholder") else ""
@@ -75,7 +75,7 @@ fn shown(tab: BrowserTab, name: Str) -> Text {
 }
 
 // The heading of the findings, and then the arrows or entries that are named below it.
-fn summary(tab: BrowserTab) -> List<Text> { tab.texts(css(".summary h2, .summary .sr-only")) }
+pub fn summary(tab: BrowserTab) -> List<Text> { tab.texts(css(".summary h2, .summary .sr-only")) }
 
 test "typed values and deduced ones are kept apart" {
   tab = open_tab("/")
@@ -511,7 +511,7 @@ test "an arrow key keeps what was typed at the edge of the grid" {
   expect tab.is_focused("E2(2,1)")
 }
 
-fn saved_sheet(tab: BrowserTab) -> Sheet {
+pub fn saved_sheet(tab: BrowserTab) -> Sheet {
   read_sheet(tab.stored(:local, "sheet") else panic("nothing's saved"))
     else panic("it's unreadable")
 }
