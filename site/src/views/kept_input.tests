@@ -1,6 +1,12 @@
+import random
 import test_tabs { BrowserTab }
-import ../app { StillTabRow, degeneration_line, saved_sheet, shown, start_sheet, summary }
-import ../rules/helpers { total }
+import ../app {
+  StillTabRow, degeneration_line, open_sheet, saved_sheet, shown, start_sheet, summary,
+}
+import ../rules/helpers { dimension, rank, sheet_of, total }
+import ../rules/range { Range }
+import ../rules/shape { Quantity, Shape }
+import ../rules/sheet { Sheet }
 import ./tab_row { TabRow }
 
 with test_tabs, TabRow = StillTabRow {}
@@ -36,4 +42,49 @@ test "a field can be erased again after an arrow key with nowhere to go" {
   press_all(tab, "2 down 1 enter")
   expect tab.value("E2(2,0)") == "1"
   expect degeneration_line(tab) == ["Degenerates somewhere from page 2 to page 3"]
+}
+
+// Each of these has an arrow key with nowhere to go. The title has no quantity.
+const fields: List<(Text, Quantity?)> = [
+  ("Title", none),
+  ("H0", total(0)),
+  ("H1", total(1)),
+  ("E2(2,0)", dimension(2, 2, 0)),
+  ("d2(0,1)", rank(2, 0, 1)),
+]
+
+fn first_sheet() -> Sheet {
+  sheet_of(Shape { columns: 3, rows: 2 }, [(total(1), "1"), (dimension(2, 0, 1), "1")])
+}
+
+fn text_in(sheet: Sheet, place: Quantity?) -> Text {
+  quantity = place else return copy sheet.title
+  sheet.entries.get(quantity)?.text() else ""
+}
+
+fn with_text(take sheet: Sheet, place: Quantity?, text: Str) -> Sheet {
+  quantity = place else return Sheet { ..sheet, title: text }
+  if text.is_empty() { sheet.entries.swap_remove(quantity) }
+  if text.to_int() is some(number) { sheet.entries[quantity] = Range.exactly(number) }
+  sheet
+}
+
+test "whatever keys came before, ending an entry keeps what the field then holds" {
+  set_time_limit(120s)
+  var rng = random.new(each(0..2)), sheet = first_sheet()
+  tab = open_sheet(sheet)
+  (name, place) = fields[each(0..fields.size)]
+  var endings: List<Text> = ["enter", "tab", "shift+tab"]
+  if place is not none {
+    endings.extend(["shift+enter", "up", "down", "home left", "end right"])
+  }
+
+  for _ in 0..40 {
+    // With so few texts, one that the field held earlier often comes back.
+    tab.type(name, ["", "1", "2", "x"][rng.below(4)])
+    if rng.below(4) == 0 { tab.press(["backspace", "1"][rng.below(2)]) }
+    sheet = with_text(sheet, place, tab.value(name))
+    press_all(tab, endings[rng.below(endings.size)])
+    expect saved_sheet(tab) == sheet and tab.value(name) == text_in(sheet, place)
+  }
 }
