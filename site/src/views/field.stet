@@ -4,6 +4,7 @@ import ../desk
 import ../rules/range { Range }
 import ../rules/shape { Cell, Quantity }
 import ../wording
+import ./kept_input { KeptInput }
 
 // Whether a number is known to be 0, known not to be, or could go either way.
 pub type Standing = zero | positive | undecided
@@ -91,7 +92,7 @@ pub view Field(quantity: Quantity) {
   live is_narrowed = desk.sheet.entries.get(quantity) is some(entry) and entry != @range
 
   <div class="slot">
-    <input
+    <KeptInput
       id={id_of(quantity)}
       class="field {standing(@range).name}"
       class.typed={not @typed.is_empty()}
@@ -103,12 +104,12 @@ pub view Field(quantity: Quantity) {
       aria-label={wording.name(desk.shape, quantity)}
       autocomplete="off"
       placeholder={@range.text()}
-      value={@typed}
+      kept={@typed}
       on.focus={
         desk.pick(quantity)
         select_text(event.handle)
       }
-      on.change={
+      on.keep={
         desk.enter(quantity, value)
         select_again(quantity)
       }

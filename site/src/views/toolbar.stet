@@ -7,6 +7,7 @@ import ../rules/editing { blanks, resized, with_zeros }
 import ../rules/examples { Example }
 import ../rules/shape { Shape, Side, max_side }
 import ../rules/sheet { Sheet }
+import ./kept_input { KeptInput }
 import ./new_sheet { NewSheet }
 import ./replaced_sheets { ReplacedSheets }
 
@@ -59,13 +60,13 @@ pub view SheetBar() {
   live unknown = blanks(desk.solution)
 
   <div class="sheet-bar">
-    <input
+    <KeptInput
       id="title"
       class="title"
       aria-label="Title"
       placeholder="Untitled sheet"
-      value={desk.sheet.title}
-      on.change={desk.change_to(Sheet { ..desk.sheet, title: value })}
+      kept={desk.sheet.title}
+      on.keep={desk.change_to(Sheet { ..desk.sheet, title: value })}
     />
     <button
       class="small"
