@@ -12,7 +12,7 @@ import ./tab_row { TabRow }
 with test_tabs, TabRow = StillTabRow {}
 
 // Presses keys that are separated by spaces.
-fn press_all(tab: BrowserTab, keys: Str) {
+pub fn press_all(tab: BrowserTab, keys: Str) {
   for key in keys.split(' ') { tab.press(key) }
 }
 
