@@ -57,12 +57,12 @@ fn first_sheet() -> Sheet {
   sheet_of(Shape { columns: 3, rows: 2 }, [(total(1), "1"), (dimension(2, 0, 1), "1")])
 }
 
-fn text_in(sheet: Sheet, place: Quantity?) -> Text {
+pub fn text_in(sheet: Sheet, place: Quantity?) -> Text {
   quantity = place else return copy sheet.title
   sheet.entries.get(quantity)?.text() else ""
 }
 
-fn with_text(take sheet: Sheet, place: Quantity?, text: Str) -> Sheet {
+pub fn with_text(take sheet: Sheet, place: Quantity?, text: Str) -> Sheet {
   quantity = place else return Sheet { ..sheet, title: text }
   if text.is_empty() { sheet.entries.swap_remove(quantity) }
   if text.to_int() is some(number) { sheet.entries[quantity] = Range.exactly(number) }

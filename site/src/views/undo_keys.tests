@@ -1,10 +1,12 @@
 // These run in Chromium, which has an undo of its own for text.
+import random
 import test_tabs { BrowserTab, css }
 import ../app { enter, open_example, open_sheet, saved_sheet }
 import ../rules/examples { Example }
-import ../rules/helpers { total }
+import ../rules/helpers { dimension, total }
+import ../rules/shape { Quantity }
 import ../rules/sheet { Sheet }
-import ./kept_input { press_all }
+import ./kept_input { press_all, text_in, with_text }
 
 with test_tabs
 
@@ -52,4 +54,89 @@ test "Ctrl+Z takes back typing that isn't kept, and otherwise does what Undo doe
   expect tab.value("H3") == ""
   tab.click("E∞")
   expect saved_sheet(tab) == earlier
+}
+
+// The sheets that she has had, and which of them is open.
+type Past { sheets: List<Sheet>, at: Int = 0 }
+
+fn Past.sheet(self) -> Sheet { @sheets[@at] }
+
+fn Past.change_to(edit self, take next: Sheet) {
+  if next == @sheet() { return }
+  @sheets.truncate(@at + 1)
+  @sheets.push(next)
+  @at += 1
+}
+
+// Both examples that are opened below have these.
+const fields: List<(Text, Quantity?)> = [
+  ("Title", none), ("H3", total(3)), ("E2(0,1)", dimension(2, 0, 1)),
+]
+
+type Step = write | end_entry | undo_key | redo_key | undo_button | example | dialog
+
+test "however typing and undoing are mixed, she gets only sheets that she has had" {
+  set_time_limit(120s)
+  var rng = random.new(each(0..6)), past = Past { sheets: [Example.hopf.sheet()] }
+  tab = open_sheet(past.sheet())
+
+  // The field that has typing that isn't kept yet, and its text.
+  var typing: (Int, Text)? = none
+  steps = Step.all[..] + [Step.write, Step.write, Step.undo_key, Step.redo_key]
+  for _ in 0..50 {
+    (step, field) = (steps[rng.below(steps.size)], rng.below(fields.size))
+    if typing is some((at, text))
+        and step is not :undo_key | :redo_key
+        and not (step == :write and field == at) {
+      past.change_to(with_text(past.sheet(), fields[at].1, text))
+      typing = none
+      if step == :end_entry { tab.press("enter") }
+    }
+
+    match step {
+      :write => {
+        tab.type(fields[field].0, "{rng.below(3)}")
+        if rng.below(3) == 0 { tab.press("backspace") }
+        typing = (field, tab.value(fields[field].0))
+      }
+      :end_entry => {}
+      :undo_key => {
+        tab.press(["ctrl+z", "meta+z"][rng.below(2)])
+        if typing.take() is none and past.at > 0 { past.at -= 1 }
+      }
+      :redo_key => {
+        tab.press(["ctrl+y", "meta+y", "ctrl+shift+z", "meta+shift+z"][rng.below(4)])
+        if typing is none and past.at + 1 < past.sheets.size { past.at += 1 }
+      }
+      :undo_button => {
+        tab.focus("New sheet")
+        if past.at > 0 {
+          tab.click("Undo")
+          past.at -= 1
+        }
+      }
+      :example => {
+        example = [Example.hopf, Example.flags][rng.below(2)]
+        choose(tab, example)
+        past.change_to(example.sheet())
+      }
+      :dialog => {
+        tab.click("New sheet")
+        tab.type("Base", "1")
+        press_all(tab, "ctrl+z ctrl+z ctrl+z {["ctrl+y", "meta+z"][rng.below(2)]}")
+        tab.click("Cancel")
+      }
+    }
+
+    expect (step, saved_sheet(tab)) == (step, past.sheet())
+    for at, (name, place) in fields {
+      wanted = if typing is some((typed_in, text)) and typed_in == at {
+        text
+      } else {
+        text_in(past.sheet(), place)
+      }
+
+      expect (step, name, tab.value(name)) == (step, name, wanted)
+    }
+  }
 }
