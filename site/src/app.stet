@@ -8,6 +8,7 @@ import ./views/stack { Stack }
 import ./views/tab_row { MeasuredTabRow, TabRow }
 import ./views/toolbar { SheetBar, Toolbar }
 import ./views/totals { Totals }
+import ./views/undo_keys { step, take_undo_key }
 import ./wording
 
 with TabRow = MeasuredTabRow {}
@@ -25,7 +26,7 @@ fn keep_typing() {
 }
 
 view Page() {
-  <div class="app" on.mount={keep_typing_on_exit()}>
+  <div class="app" on.mount={keep_typing_on_exit()} on.keydown={step(take_undo_key(event) else return)}>
     <header class="masthead">
       <h1>"Spectral Sequence " <em>"Scratch Grid"</em></h1>
       <Toolbar/>

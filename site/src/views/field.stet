@@ -113,6 +113,7 @@ pub view Field(quantity: Quantity) {
         desk.enter(quantity, value)
         select_again(quantity)
       }
+      on.restore={select_again(quantity)}
       on.keydown={
         // Tabbing to the findings would pick each field on the way, and so change what's explained.
         if event.key == "Enter" and event.shift {

@@ -1,6 +1,8 @@
 // A box for text that belongs to the sheet. What's typed is kept at Enter, or when the box is left.
+import ./undo_keys { step, take_undo_key }
 
-pub view KeptInput(kept: Str, on.keep: Text, ...input) {
+// `on.restore` is sent when an undo key may have put other text in the box.
+pub view KeptInput(kept: Str, on.keep: Text, on.restore, ...input) {
   // The typing that isn't kept yet. The browser's `change` can't stand in for this, since it goes
   // by what the box held when it was picked, which may have been replaced since.
   var typing: Text? = none
@@ -9,10 +11,25 @@ pub view KeptInput(kept: Str, on.keep: Text, ...input) {
     if @typing.take() is some(text) { on.keep(text) }
   }
 
+  fn hear_undo_key(key: KeyEvent) {
+    direction = take_undo_key(key) else return
+    if @typing is none {
+      step(direction)
+    } else if direction == :back {
+      @typing = none
+    } else {
+      return
+    }
+
+    on.restore()
+  }
+
   <input
     value={@typing else kept}
     on.input={@typing = value}
-    on.keydown.enter={keep()}
+    // The browser's undo can also come from its menus, or from a field in a dialog.
+    on.beforeinput={if event.input_type.starts_with("history") { event.prevent_default() }}
+    on.keydown={if event.key == "Enter" { keep() } else { hear_undo_key(event) }}
     on.blur={keep()}
     on.change={keep()}
     ...

@@ -140,3 +140,44 @@ test "however typing and undoing are mixed, she gets only sheets that she has ha
     }
   }
 }
+
+test "after an undo key, typing replaces what the field holds" {
+  set_time_limit(120s)
+  tab = open_example(:hopf)
+  tab.click("H3")
+  press_all(tab, "{each("5 ctrl+z", "5 enter ctrl+z", "5 enter ctrl+z ctrl+y")} 7 enter")
+  expect tab.value("H3") == "7"
+}
+
+test "a key for Redo leaves typing to go on" {
+  set_time_limit(120s)
+  tab = open_example(:hopf)
+  tab.click("H3")
+  press_all(tab, "5 enter ctrl+z 2 ctrl+y 7 enter")
+  expect tab.value("H3") == "27"
+}
+
+test "the keys go on working when they remove the field that she's in" {
+  set_time_limit(120s)
+  tab = open_example(:hopf)
+  enter(tab, "H1", "?")
+  tab.click("Add a column")
+  enter(tab, "E2(3,0)", "2")
+  press_all(tab, "ctrl+z ctrl+z ctrl+z")
+  expect saved_sheet(tab) == Example.hopf.sheet()
+}
+
+test "in New sheet, Ctrl+Z takes back only what's typed there, wherever the focus is" {
+  set_time_limit(120s)
+  tab = open_example(:hopf)
+  enter(tab, "H3", "")
+  before = saved_sheet(tab)
+  tab.click("New sheet")
+  tab.click("Base")
+  press_all(tab, "7 ctrl+z ctrl+z 2")
+  expect tab.value("Base") == "2"
+  tab.click(css("dialog h2"))
+  press_all(tab, "ctrl+z ctrl+z ctrl+z")
+  tab.click("Cancel")
+  expect saved_sheet(tab) == before and tab.value("H3") == "" and tab.is_disabled("Redo")
+}
