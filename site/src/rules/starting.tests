@@ -1,4 +1,5 @@
 import ./helpers { dimension, sheet_of, total }
+import ./range { Range }
 import ./shape { Quantity }
 
 test "lists that begin with 1 start a fibration, with just its base and its fibre typed" {
@@ -46,4 +47,36 @@ test "totals are typed from degree 0, and may not outrun the diagonals" {
   expect with_totals(blank, "1, ? >=2")
     == sheet_of(blank.shape, [(total(0), "1"), (total(1), "?"), (total(2), "2+")])
   expect with_totals(blank, each("1 2 1 0", "1 2 1 ?", "1 x", "1 ...")) is none
+}
+
+type Digit = Int where 0 <= it <= 9
+type Place { number: Digit?, has_space_before: Bool, has_space_after: Bool }
+
+fn Place.text(self) -> Text {
+  word = @number.map(it => "{it}") else ""
+  "{if @has_space_before { " " } else { "" }}{word}{if @has_space_after { " " } else { "" }}"
+}
+
+test "each number between commas lands in the degree of its place, or the list is refused" (
+  drawn: List<Place>,
+  last: Digit,
+  has_last_comma: Bool,
+) {
+  places = drawn[..min(drawn.size, 4)]
+  list = "{places.map(it => "{it.text()},").join("")}{last}{if has_last_comma { ", " } else { "" }}"
+  numbers = places.map(it => it.number) + [some(last)]
+  blank = Sheet { shape: Shape { columns: 5, rows: 1 } }
+  (as_base, as_fibre) = (from_base_and_fibre(list, "1", 2), from_base_and_fibre("1", list, 2))
+  as_totals = with_totals(blank, list)
+  if numbers.has(none) {
+    expect as_base is none and as_fibre is none and as_totals is none
+    return
+  }
+
+  for degree, number in numbers {
+    wanted = number.map(it => Range.exactly(it))
+    expect as_base?.entries.get(dimension(2, degree, 0)) == wanted
+    expect as_fibre?.entries.get(dimension(2, 0, degree)) == wanted
+    expect as_totals?.entries.get(total(degree)) == wanted
+  }
 }
