@@ -8,16 +8,23 @@ import ./typing { max_entry, read_count, read_range }
 // The Betti numbers of a base or a fibre, as they were typed.
 data Factor { words: List<Text>, goes_on: Bool }
 
-fn words_of(list: Str) -> List<Text> {
+// Whether some comma has nothing before it. Skipping that place would shift the later degrees.
+pub fn has_empty_place(list: Str) -> Bool {
+  places = list.split(',').list()
+  places[..places.size - 1].any(place => place.is_blank())
+}
+
+fn words_of(list: Str) -> List<Text>? {
+  if has_empty_place(list) { return none }
   spaced = list.replace(",", " ")
   spaced.split(' ').list().filter(word => not word.is_blank()).map(word => Text(word))
 }
 
 fn read_factor(list: Str) -> Factor? {
   // Some keyboards turn three dots into one character.
-  text = words_of(list.replace("…", "...")).join(" ")
+  text = (try words_of(list.replace("…", "..."))).join(" ")
   listed = text.strip_suffix("...")
-  words = words_of(listed else text)
+  words = try words_of(listed else text)
   if 1 <= words.size <= max_side { Factor { words, goes_on: listed is not none } } else { none }
 }
 
@@ -66,7 +73,7 @@ fn fibration(shape: Shape, base: [Range], fibre: [Range]) -> Sheet {
 
 // Types in a list of totals from degree 0, unless it outruns the diagonals.
 pub fn with_totals(take sheet: Sheet, list: Str) -> Sheet? {
-  totals = try read_ranges(words_of(list))
+  totals = try read_ranges(try words_of(list))
   if totals.size > sheet.shape.diagonal_count() { return none }
   for n, range in totals { sheet.entries[:total(n)] = range }
 

@@ -3,7 +3,7 @@ import widgets/dialog
 import ../desk
 import ../rules/shape { FirstPage, Shape, max_side }
 import ../rules/sheet { Sheet }
-import ../rules/starting { from_base_and_fibre, with_totals }
+import ../rules/starting { from_base_and_fibre, has_empty_place, with_totals }
 import ../rules/typing { max_entry }
 
 pub view NewSheet(on.close) {
@@ -43,7 +43,9 @@ pub view NewSheet(on.close) {
       </label>
       if @sheet is none {
         <p class="warning" role="status">
-          if @grid is some(grid) {
+          if [@base, @fibre, @totals].any(list => has_empty_place(list)) {
+            "A list has an empty place before a comma. Fill it, as with 0 if there's nothing in that degree."
+          } else if @grid is some(grid) {
             "Give at most {grid.shape.diagonal_count().with_noun("total", "totals")}, one for each diagonal. Each is a whole number up to {max_entry}, a range or ?."
           } else {
             "Give the base and the fibre 1 to {max_side} whole numbers each, up to {max_entry}. Unless both begin with 1, they can't have ?, a range or a product over {max_entry}."
