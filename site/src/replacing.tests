@@ -1,6 +1,10 @@
-import test_tabs { BrowserTab, css, open_blank_tab }
-import ./app { enter, saved_sheet, start_sheet }
+import json
+import test_tabs { BrowserTab, css, open_blank_tab, open_tab }
+import ./app { enter, open_sheet, saved_sheet, start_sheet }
 import ./rules/examples { Example }
+import ./rules/saving { read_sheets }
+import ./rules/shape { Shape }
+import ./rules/sheet { Sheet }
 
 with test_tabs
 
@@ -56,4 +60,59 @@ test "where nothing can be saved, a sheet is replaced all the same" {
   expect tab.value("Title") == Example.hopf.title and tab.is_visible("Replaced sheets")
   tab.click("Undo")
   expect tab.value("Title") == Example.two_hopfs.title and tab.value("H1") == "3"
+}
+
+// How many characters of ASCII Chromium stores for a site, counting the keys.
+const quota = 5 * 1024 * 1024
+
+// Unlike `set_storage_full`, this still lets a long text be replaced by a shorter one. Stet's own
+// keys take a little of the room that's left.
+fn leave_room(tab: BrowserTab, room: Int) {
+  tab.store(:local, "filler", "")
+  used = tab.stored_keys(:local).sum(key => key.size + (tab.stored(:local, key)?.size else 0))
+  tab.store(:local, "filler", "x".repeat(quota - used - room))
+}
+
+fn stored_list(tab: BrowserTab) -> List<Sheet> {
+  read_sheets(tab.stored(:local, "replaced sheets") else "[]") else []
+}
+
+fn titled(title: Str) -> Sheet { Sheet { title, shape: Shape { columns: 2, rows: 2 } } }
+
+test "however little room is left, replacing her sheet either stores it or changes nothing" {
+  set_time_limit(120s)
+  mine = Sheet { ..Example.flags.sheet(), title: "Thesis" }
+  size = json.encode(mine).size
+  (list, way) = each(
+    (none, "new sheet"),
+    (none, "example"),
+    (some(json.encode([titled("Exam")])), "replaced sheet"),
+    (some("damaged ".repeat(size / 4)), "new sheet"),
+  )
+  room = each(300, size - 1, size + 300, 4 * size)
+  tab = open_sheet(mine)
+  tab.store(:local, "replaced sheets", list)
+  enter(tab, "Title", "Theses")
+  (before, listed) = (saved_sheet(tab), stored_list(tab))
+  leave_room(tab, room)
+  match way {
+    "new sheet" => start_small_sheet(tab)
+    "example" => open_hopf(tab)
+    else => {
+      tab.click("Replaced sheets")
+      tab.click("Exam")
+    }
+  }
+
+  if tab.value("Title") != "Theses" {
+    expect room > size and stored_list(tab) == [before] + listed
+    return
+  }
+
+  expect room < 4 * size and tab.is_visible(no_room)
+  if way == "new sheet" { tab.click("Cancel") }
+  expect saved_sheet(tab) == before and tab.stored(:local, "replaced sheets") == list
+  expect tab.is_visible("Replaced sheets") == not listed.is_empty()
+  tab.click("Undo")
+  expect saved_sheet(tab) == mine and tab.is_disabled("Undo")
 }
