@@ -1,4 +1,5 @@
 // The page's state: the sheet, and which part of it is being looked at.
+import json
 import storage
 import extra/undo
 import widgets/toasts
@@ -13,9 +14,11 @@ import ./rules/solver { solve }
 import ./rules/typing { max_entry, read_range }
 import ./wording
 
+const sheet_key = "sheet"
+
 // Undo would erase another tab's work, so that tab's change clears the history.
 live saved = storage.slot(
-  "sheet",
+  sheet_key,
   Example.two_hopfs.sheet(),
   from_text: read_sheet,
   on.outside_change: @history.clear(),
@@ -85,10 +88,35 @@ pub fn change_to(next: Sheet) {
   @saved.set(next)
 }
 
-pub fn open(next: Sheet) {
+fn has_room_for(text: Str) -> Bool {
+  key = "replaced sheets.trial"
+  Storage.set(:local, key, text) and Storage.set(:local, key, none)
+}
+
+// Adds the open sheet to the replaced ones. If that can't be stored, and a saved sheet is at stake,
+// this leaves them as they were and returns false.
+fn list_as_replaced() -> Bool {
+  before = copy @sheet
+  is_saved = Storage.get(:local, sheet_key) is not none
+  is_listed = @replaced.has(before)
+
+  // A slot that fails to save stops hearing other tabs, and full storage can keep it that way.
+  if is_saved and not is_listed and not has_room_for(json.encode(before)) { return false }
+  @saved_replaced.change(it => set_aside(edit it, before))
+  if not (is_saved and @saved_replaced.has_failed) { return true }
+  if not is_listed { @saved_replaced.change(it => it.retain(other => other != before)) }
+  false
+}
+
+// Returns false if the sheet that's open had to stay.
+pub fn open(next: Sheet) -> ignorable Bool {
   if next != @sheet {
-    before = copy @sheet
-    if is_worth_keeping(before) { @saved_replaced.change(it => set_aside(edit it, before)) }
+    if is_worth_keeping(@sheet) and not list_as_replaced() {
+      advice = "Forgetting replaced sheets may make some."
+      toasts.show("There's no room to keep this sheet, so it wasn't replaced. {advice}", kind: :warning)
+      return false
+    }
+
     toasts.show("Undo brings back the sheet that you had.")
   }
 
@@ -96,6 +124,7 @@ pub fn open(next: Sheet) {
   @chosen = none
   @chosen_page = 0
   @times_opened += 1
+  true
 }
 
 pub fn forget_replaced() { @saved_replaced.set([]) }

@@ -22,8 +22,7 @@ pub view NewSheet(on.close) {
   live sheet: Sheet? = if @grid is some(grid) { with_totals(grid, @totals) } else { none }
 
   fn start() {
-    desk.open(@sheet else return)
-    on.close()
+    if desk.open(@sheet else return) { on.close() }
   }
 
   <dialog.Dialog aria-label="Start a sheet" on.close={on.close()}>
