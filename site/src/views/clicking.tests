@@ -1,0 +1,63 @@
+// Clicks that end an entry, where keeping that entry moves or changes what's being clicked.
+import json
+import test_tabs { BrowserTab, becomes_true, css, open_blank_tab, wait }
+import ../app { saved_sheet }
+import ../rules/editing { resized }
+import ../rules/shape { Shape }
+import ../rules/starting { from_base_and_fibre, with_totals }
+
+with test_tabs
+
+// The warning about an unreadable sheet goes at the first save. Mending a contradiction shortens
+// the page, which then scrolls back, and it turns on Fill blanks with 0. Both turn on Undo.
+type Cause = warning_goes | contradiction_goes
+
+// Loads the page afresh, and leaves 1 typed in H1 but not yet kept.
+fn begin_entry(tab: BrowserTab, cause: Cause) {
+  grid = from_base_and_fibre("1 0 1", "1 1", 2) else panic("bad lists")
+  impossible = with_totals(grid, "1 0 1") else panic("bad totals")
+  with_blank = json.encode(resized(impossible, Shape { ..grid.shape, columns: 4 }))
+  tab.store(:local, "sheet", if cause == :warning_goes { "damaged" } else { with_blank })
+  tab.resize(1280, if cause == :warning_goes { 1100 } else { 800 })
+  tab.visit("/")
+  tab.type("H1", "1")
+  if cause == :contradiction_goes {
+    top = tab.bounding_box(css("h1")).y
+    tab.scroll_by(css(".legend"), 0.0, 40.0)
+    expect becomes_true(5s, () => tab.bounding_box(css("h1")).y == top - 40.0)
+  }
+}
+
+// This goes by position, since a step can't be aimed at a button that's off.
+fn press_on(tab: BrowserTab, control: Str) {
+  (box, app) = (tab.bounding_box(control), tab.bounding_box(css(".app")))
+  tab.point_at(css(".app"), box.x + box.width / 2.0 - app.x, box.y + box.height * 0.9 - app.y)
+  tab.pointer_down()
+  wait(100ms)
+}
+
+test "a click on any control above the grid does what it would have done after Enter" {
+  set_time_limit(120s)
+  cause = each(Cause.all)
+  control = each(
+    "Undo",
+    "Examples",
+    "New sheet",
+    "Fill blanks with 0",
+    "Remove a column",
+    "Add a row",
+    "Goes on upward",
+    css(".switches label", text: "Fibration"),
+    css("[role=tab]:last-child .miniature"),
+  )
+  tab = open_blank_tab()
+  [after_enter, at_once] = [true, false].map(presses_enter => {
+    begin_entry(tab, cause)
+    if presses_enter { tab.press("enter") }
+    press_on(tab, control)
+    tab.pointer_up()
+    (saved_sheet(tab), tab.screen())
+  }) else panic("there are two")
+
+  expect at_once == after_enter
+}
