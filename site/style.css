@@ -38,8 +38,10 @@ main { display: grid; grid-template-columns: minmax(0, 1fr) 24rem; gap: 1.25rem;
 .pages { display: flex; gap: .5rem; padding: 2px; overflow-x: auto; border: 0; box-shadow: none }
 .pages [role=tab] { flex: none; gap: .5rem; height: auto; margin: 0; padding: .4rem .7rem; border: 1px solid var(--rule); border-radius: .5rem; box-shadow: none; font-size: 1.05rem }
 .pages [role=tab][aria-selected=true] { border-color: var(--forced); background: var(--forced-wash); color: var(--forced) }
+/* A click is lost if the very part that was pressed goes, as these may when it ends an entry. */
+.pages [role=tab] * { pointer-events: none }
 .page-name { display: grid; justify-items: center; line-height: 1.2 }
-/* The mark takes no width, or a click that ends an entry would move the tabs under the pointer. */
+/* The mark takes no width, so the tabs stay where they are as it comes and goes. */
 .final-mark { display: flex; justify-content: center; width: 0; color: var(--forced); font-size: .8rem; line-height: 1 }
 .pages .miniature { width: 4rem; height: 2.75rem }
 .miniature circle { fill: var(--ink) }

@@ -4,7 +4,8 @@
 import assert from "node:assert/strict"
 import { spawn } from "node:child_process"
 import { once } from "node:events"
-import { existsSync, mkdtempSync, readFileSync, rmSync } from "node:fs"
+import { existsSync, mkdtempSync, readFileSync } from "node:fs"
+import { rm } from "node:fs/promises"
 import { createServer } from "node:http"
 import { tmpdir } from "node:os"
 import { extname, join } from "node:path"
@@ -86,11 +87,15 @@ try {
     const { shape, entries } = JSON.parse(await tab.read(`localStorage.sheet`))
     assert.deepEqual(entries.find(([quantity]) => quantity.total === 1)[1], { low: 0, high: 0 })
     assert.deepEqual([button, shape.columns, shape.rows], [button, columns, rows])
-    if (button === "Add a row") assert(await tab.read(`document.documentElement.clientWidth < 1280`), "no scrollbar")
+
+    // The entry by itself has to bring a scrollbar, or nothing was tried.
+    await tab.click(`[aria-label="Undo"]`)
+    assert(await tab.read(`document.documentElement.clientWidth < 1280`), "no scrollbar")
   }
 } finally {
-  chromium.kill()
+  // Unlike a signal, this lets its other processes finish writing to the profile.
+  await send("Browser.close").catch(() => chromium.kill())
   await closed
   server.close()
-  rmSync(profile, { recursive: true, force: true, maxRetries: 10 })
+  await rm(profile, { recursive: true, force: true, maxRetries: 10 })
 }

@@ -4,6 +4,7 @@ import widgets/toasts
 import ./desk
 import ./views/board { Board }
 import ./views/findings { Findings }
+import ./views/kept_input { watch_presses }
 import ./views/stack { Stack }
 import ./views/tab_row { MeasuredTabRow, TabRow }
 import ./views/toolbar { SheetBar, Toolbar }
@@ -26,7 +27,14 @@ fn keep_typing() {
 }
 
 view Page() {
-  <div class="app" on.mount={keep_typing_on_exit()} on.keydown={step(take_undo_key(event) else return)}>
+  <div
+    class="app"
+    on.mount={
+      keep_typing_on_exit()
+      watch_presses()
+    }
+    on.keydown={step(take_undo_key(event) else return)}
+  >
     <header class="masthead">
       <h1>"Spectral Sequence " <em>"Scratch Grid"</em></h1>
       <Toolbar/>

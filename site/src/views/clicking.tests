@@ -1,7 +1,7 @@
 // Clicks that end an entry, where keeping that entry moves or changes what's being clicked.
 import json
 import test_tabs { BrowserTab, becomes_true, css, open_blank_tab, wait }
-import ../app { saved_sheet }
+import ../app { lit_tab, saved_sheet, start_sheet }
 import ../rules/editing { resized }
 import ../rules/shape { Shape }
 import ../rules/starting { from_base_and_fibre, with_totals }
@@ -60,4 +60,41 @@ test "a click on any control above the grid does what it would have done after E
   }) else panic("there are two")
 
   expect at_once == after_enter
+}
+
+test "a click opens a page even if the entry takes away the mark that was clicked" {
+  set_time_limit(120s)
+  tab = start_sheet("1 0 1", "1 1", 2, totals: "1 1 1 1")
+  tab.click("E∞")
+  tab.type("H1", "0")
+  press_on(tab, css(".final-mark > span"))
+  tab.pointer_up()
+  expect lit_tab(tab) == ["E2"] and tab.count(css(".contradiction")) == 1
+}
+
+test "a press that's dragged off a button keeps the entry, and does no more" {
+  set_time_limit(120s)
+  tab = start_sheet("1 0 1", "1 1", 2, totals: "1 1 1 1")
+  tab.type("H1", "0")
+  press_on(tab, "Add a row")
+  tab.hover(css("h1"))
+  tab.pointer_up()
+  expect tab.is_visible("2 rows") and tab.count(css(".contradiction")) == 1
+}
+
+test "a tap that ends an entry does its job too" {
+  set_time_limit(120s)
+  tab = open_blank_tab()
+  tab.add_touch_screen()
+  begin_entry(tab, :warning_goes)
+  tab.tap("Add a row")
+  expect tab.is_visible("6 rows") and tab.value("H1") == "1"
+}
+
+test "a press that never ends doesn't hold up entries from the keyboard" {
+  set_time_limit(120s)
+  tab = start_sheet("1 0 1", "1 1", 2, totals: "1 1 1 1")
+  press_on(tab, "Add a row")
+  for key in ["0", "tab"] { tab.press_in("H1", key) }
+  expect tab.count(css(".contradiction")) == 1
 }

@@ -1,5 +1,28 @@
 // A box for text that belongs to the sheet. What's typed is kept at Enter, or when the box is left.
+import browser
 import ./undo_keys { step, take_undo_key }
+
+// Whether a button or a switch is being held down.
+var is_pressing = false
+
+fn begin_press(event: MouseEvent) {
+  control = event.target?.as<Element>()?.closest("button, label")
+  @is_pressing = event.button == 0 and control is not none
+}
+
+// A finger moves the focus after its pointer events, between two mouse events. A button that's off
+// only has the pointer events.
+pub fn watch_presses() {
+  window.on_pointerdown(event => begin_press(event))
+  window.on_mousedown(event => begin_press(event))
+  window.on_pointerup(_ => @is_pressing = false)
+  window.on_mouseup(_ => @is_pressing = false)
+  window.on_pointercancel(_ => @is_pressing = false)
+
+  // The page may never hear the end of a press that opens one of the browser's own menus.
+  window.on_contextmenu(_ => @is_pressing = false)
+  window.on_keydown(_ => @is_pressing = false)
+}
 
 // `on.restore` is sent when an undo key may have put other text in the box.
 pub view KeptInput(kept: Str, on.keep: Text, on.restore, ...input) {
@@ -9,6 +32,15 @@ pub view KeptInput(kept: Str, on.keep: Text, on.restore, ...input) {
 
   fn keep() {
     if @typing.take() is some(text) { on.keep(text) }
+  }
+
+  // Keeping an entry can move a control out from under the pointer, so it waits for a press to end.
+  // That's still before the click.
+  action leave() {
+    skip if running
+
+    if @is_pressing { await until not @is_pressing }
+    keep()
   }
 
   fn hear_undo_key(key: KeyEvent) {
@@ -30,8 +62,9 @@ pub view KeptInput(kept: Str, on.keep: Text, on.restore, ...input) {
     // The browser's undo can also come from its menus, or from a field in a dialog.
     on.beforeinput={if event.input_type.starts_with("history") { event.prevent_default() }}
     on.keydown={if event.key == "Enter" { keep() } else { hear_undo_key(event) }}
-    on.blur={keep()}
-    on.change={keep()}
+    on.blur={leave()}
+    // `Window.report_change` sends this, to end an entry while the box keeps the focus.
+    on.change={leave()}
     ...
   />
 }
