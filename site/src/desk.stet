@@ -104,7 +104,10 @@ fn list_as_replaced() -> Bool {
   if is_saved and not is_listed and not has_room_for(json.encode(before)) { return false }
   @saved_replaced.change(it => set_aside(edit it, before))
   if not (is_saved and @saved_replaced.has_failed) { return true }
-  if not is_listed { @saved_replaced.change(it => it.retain(other => other != before)) }
+  if not is_listed {
+    @saved_replaced.change(it => it.retain(other => other != before))
+  }
+
   false
 }
 
@@ -113,7 +116,10 @@ pub fn open(next: Sheet) -> ignorable Bool {
   if next != @sheet {
     if is_worth_keeping(@sheet) and not list_as_replaced() {
       advice = "Forgetting replaced sheets may make some."
-      toasts.show("There's no room to keep this sheet, so it wasn't replaced. {advice}", kind: :warning)
+      toasts.show(
+        "There's no room to keep this sheet, so it wasn't replaced. {advice}",
+        kind: :warning,
+      )
       return false
     }
 
