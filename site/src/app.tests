@@ -1,81 +1,20 @@
 import json
 import test_tabs { BoundingBox, BrowserTab, becomes_true, css, open_tab }
+import ./page_helpers {
+  StillTabRow, caveat, choose_example, degeneration_line, enter, fields_on, is_inside,
+  is_scrolled_into_view, lit_tab, open_example, open_sheet, page_names, saved_sheet, shown,
+  start_sheet, summary, turn_to,
+}
 import ./rules/chain { Chain, explain, explain_clash }
 import ./rules/drawing { large_sheet, overstepped, small_sheet }
 import ./rules/examples { Example }
 import ./rules/helpers { dimension, drawn_sheet }
 import ./rules/range { Range }
-import ./rules/saving { read_sheet }
 import ./rules/shape { Quantity, Shape }
 import ./rules/sheet { Sheet }
 import ./rules/solver { solve }
-import ./wording
 
 with test_tabs, TabRow = StillTabRow {}
-
-// Measuring the tabs would move every test to Chromium, so that's left to views/tab_row.tests.
-pub data StillTabRow {}
-
-pub StillTabRow is TabRow {
-  fn show_open_tab(self) {}
-}
-
-pub fn open_example(example: Example) -> BrowserTab {
-  tab = open_tab("/")
-  tab.click("Examples")
-  tab.click(example.title)
-  tab
-}
-
-pub fn start_sheet(base: Str, fibre: Str, first_page: Int, totals: Str = "") -> BrowserTab {
-  tab = open_tab("/")
-  tab.click("New sheet")
-  tab.type("Base", base)
-  tab.type("Fibre", fibre)
-  tab.type("Totals", totals)
-  tab.type("First page", "Page {first_page}")
-  tab.click(if base.is_empty() and totals.is_empty() { "Start blank" } else { "Start" })
-  tab
-}
-
-pub fn open_sheet(sheet: Sheet) -> BrowserTab {
-  tab = open_tab("/")
-  tab.store(:local, "sheet", json.encode(sheet))
-  tab.reload()
-  tab
-}
-
-// Goes by the tab's name, whether or not it's marked "= E∞".
-fn turn_to(tab: BrowserTab, shape: Shape, page: Int) {
-  name = "E{wording.page_name(shape, page)}"
-  tab.click(if tab.texts(css("[role=tab]")).has(name) { name } else { "{name} = E∞" })
-}
-
-// Turns to a page, and gives the quantities that then have a field, with their names.
-fn fields_on(tab: BrowserTab, shape: Shape, page: Int) -> List<(Quantity, Text)> {
-  turn_to(tab, shape, page)
-  shape.quantities()
-    .map(it => (it, wording.name(shape, it)))
-    .filter(((_, name)) => tab.count(css("input[aria-label='{name}']")) == 1)
-}
-
-pub fn enter(tab: BrowserTab, name: Str, text: Str) {
-  tab.type(name, text)
-  tab.press("enter")
-}
-
-// What's seen in a field: anything that's drawn over it, or else its text, or else its placeholder.
-pub fn shown(tab: BrowserTab, name: Str) -> Text {
-  if tab.texts(css("input[aria-label='{name}'] + *")) is [over] { return over }
-  if tab.value(name).is_empty() {
-    tab.attribute(name, "placeholder") else ""
-  } else {
-    tab.value(name)
-  }
-}
-
-// The heading of the findings, and then the arrows or entries that are named below it.
-pub fn summary(tab: BrowserTab) -> List<Text> { tab.texts(css(".summary h2, .summary .sr-only")) }
 
 test "typed values and deduced ones are kept apart" {
   tab = open_tab("/")
@@ -193,8 +132,7 @@ test "shrinking the grid and opening an example can both be undone" {
   tab.click("E2(6,4)")
   tab.click("Remove a column")
   expect tab.has_text(css(".toast"), "6 entries didn't fit.")
-  tab.click("Examples")
-  tab.click("What is the fibre of S⁷ → S⁴?")
+  choose_example(tab, :unknown_fibre)
   expect tab.attribute("E2(0,3)", "placeholder") == "1" and tab.value("E2(0,3)") == ""
   tab.click("Undo")
   tab.click("Undo")
@@ -511,11 +449,6 @@ test "an arrow key keeps what was typed at the edge of the grid" {
   expect tab.is_focused("E2(2,1)")
 }
 
-pub fn saved_sheet(tab: BrowserTab) -> Sheet {
-  read_sheet(tab.stored(:local, "sheet") else panic("nothing's saved"))
-    else panic("it's unreadable")
-}
-
 test "each key that ends an entry keeps it, in every field, as one step to undo" {
   set_time_limit(120s)
   sheet = Sheet { shape: Shape { columns: 3, rows: 2, first_page: each(0..=2) } }
@@ -570,8 +503,7 @@ test "looking at an example in a second tab doesn't lose her sheet" {
   tab = start_sheet("1 0 3", "1 2", 2)
   enter(tab, "Title", "Thesis")
   other = open_tab("/")
-  other.click("Examples")
-  other.click(Example.hopf.title)
+  choose_example(other, :hopf)
   other.close()
   tab.click("Replaced sheets")
   tab.click("Thesis")
@@ -583,8 +515,7 @@ test "a sheet of her own can be had back, whatever replaced it and whatever beca
   sheet = Sheet { ..drawn_sheet(1, 3), title: "Thesis" }
   tab = open_sheet(sheet)
   if each("example", "new sheet") == "example" {
-    tab.click("Examples")
-    tab.click(Example.hopf.title)
+    choose_example(tab, :hopf)
   } else {
     tab.click("New sheet")
     tab.click("Start blank")
@@ -596,8 +527,7 @@ test "a sheet of her own can be had back, whatever replaced it and whatever beca
     else => {
       for title in ["Homework", "Exam"] {
         enter(tab, "Title", title)
-        tab.click("Examples")
-        tab.click(Example.circle_bundle.title)
+        choose_example(tab, :circle_bundle)
       }
 
       tab.reload()
@@ -645,7 +575,7 @@ test "adding a row leaves her looking at E∞, with what she typed there" {
   tab.click("E∞")
   enter(tab, "E∞(0,3)", "1")
   tab.click("Add a row")
-  expect tab.texts(css("[role=tab][aria-selected=true]")) == ["E∞"]
+  expect lit_tab(tab) == ["E∞"]
   expect tab.value("E∞(0,3)") == "1"
 }
 
@@ -661,7 +591,7 @@ test "the open page and the picked cell keep their names while the grid changes 
   shrink = ["Undo", "Undo", "Undo", "Undo", "Remove a column", "Undo", "Redo"]
   for button in grow[..] + shrink {
     tab.click(button)
-    expect (button, tab.texts(css("[role=tab][aria-selected=true]"))) == (button, [Text(page)])
+    expect (button, lit_tab(tab)) == (button, [Text(page)])
     expect tab.texts(css(".why h2 .sr-only")) == ["{page}(0,1) is unknown"]
   }
 }
@@ -700,11 +630,6 @@ test "from any field, the keyboard reaches each entry of its explanation, and co
       expect tab.is_focused(name)
     }
   }
-}
-
-pub fn is_scrolled_into_view(tab: BrowserTab, part: Str, scroller: Str) -> Bool {
-  (inner, outer) = (tab.bounding_box(css(part)), tab.bounding_box(css(scroller)))
-  outer.x - 1.0 <= inner.x and inner.x + inner.width <= outer.x + outer.width + 1.0
 }
 
 test "the keyboard can scroll to the alternating sum of a wide sheet" {
@@ -795,8 +720,6 @@ test "a sequence that's cut off to fit is a contradiction, and the page says wha
   expect tab.is_visible("Everything outside the grid is 0.")
 }
 
-fn page_names(tab: BrowserTab) -> Text { tab.texts(css("[role=tab]")).join(" ") }
-
 test "opening an edge lets a class die beyond it, and closing it drops the ranks that crossed" {
   tab = start_sheet("", "", 2)
   for _ in 0..2 { tab.click("Remove a column") }
@@ -865,16 +788,9 @@ test "with 12 rows and an open right edge, page 12 comes before E∞" {
   tab = open_sheet(Sheet { shape: Shape { columns: 1, rows: 12, is_right_open: true } })
   for page in ["E12", "E∞"] {
     tab.click(page)
-    expect tab.texts(css("[role=tab][aria-selected=true]")) == [Text(page)]
+    expect lit_tab(tab) == [Text(page)]
     expect tab.count(css(".arrow")) == (if page == "E12" { 1 } else { 0 })
   }
-}
-
-fn is_inside(inner: BoundingBox, outer: BoundingBox) -> Bool {
-  outer.x - 2.0 <= inner.x
-    and inner.x + inner.width <= outer.x + outer.width + 2.0
-    and outer.y - 2.0 <= inner.y
-    and inner.y + inner.height <= outer.y + outer.height + 2.0
 }
 
 test "each arrow that crosses an edge is drawn on the board, with a field that nothing covers" {
@@ -888,7 +804,7 @@ test "each arrow that crosses an edge is drawn on the board, with a field that n
 
   // Counted by hand. On page 4, five leave the top row and three more come into column 4.
   expect arrows.size == [20, 20, 18, 14, 8][page] and fields.size == 20 + arrows.size
-  expect (fields + arrows).all(box => is_inside(box, board))
+  expect (fields + arrows).all(box => is_inside(box, board, slack: 2.0))
   expect fields.all(box => fields.count(other => other.overlaps(box)) == 1)
 }
 
@@ -907,9 +823,6 @@ test "a tall grid's rows are as short as a wide one's" {
     expect 50.0 < row_height(tall, window_width) <= wide + 0.5
   }
 }
-
-const caveat =
-  "While the first page has open cells, ranges may be too wide, and a contradiction may be missed."
 
 // A fibration of 3 columns by 2 rows, with nothing typed.
 fn small_fibration() -> BrowserTab {
@@ -1105,10 +1018,6 @@ test "long ranges widen a tall grid's columns, and its rows stay short" {
   expect fields.all(box => fields.count(other => other.overlaps(box)) == 1)
 }
 
-pub fn degeneration_line(tab: BrowserTab) -> List<Text> { tab.texts(css(".degeneration")) }
-
-pub fn lit_tab(tab: BrowserTab) -> List<Text> { tab.texts(css("[role=tab][aria-selected=true]")) }
-
 test "the Hopf fibration degenerates at E∞, which is given by its number and isn't marked" {
   tab = open_example(:hopf)
   expect degeneration_line(tab) == ["Degenerates at page 3"] and page_names(tab) == "E2 E∞"
@@ -1120,8 +1029,7 @@ test "the line opens the marked page by mouse or keyboard, and leaves nothing to
   tab = open_tab("/")
   enter(tab, "Title", "Mine")
   before = saved_sheet(tab)
-  tab.click("Examples")
-  tab.click(Example.flags.title)
+  choose_example(tab, :flags)
   expect page_names(tab) == "E2 E3 = E∞ E∞"
   expect tab.name_of(css("[role=tab]:nth-child(2)")) == "E3 = E∞"
   match each("mouse", "enter", "space") {
@@ -1186,7 +1094,7 @@ test "what may happen beyond an open edge keeps the page from being named" {
 test "the mark moves no tab, so a click that ends an entry lands where it was aimed" {
   tab = start_sheet("1 0 1", "1 1", 2, totals: "1 1 1 1")
   marked = tab.bounding_boxes(css("[role=tab]"))
-  expect is_inside(tab.bounding_box(css(".final-mark > *")), marked[0])
+  expect is_inside(tab.bounding_box(css(".final-mark > *")), marked[0], slack: 2.0)
   enter(tab, "H1", "0")
   expect tab.bounding_boxes(css("[role=tab]")) == marked
 }

@@ -1,6 +1,8 @@
 import json
-import test_tabs { BrowserTab, css, open_blank_tab, open_tab }
-import ./app { enter, open_sheet, saved_sheet, start_sheet }
+import test_tabs { BrowserTab, css, open_blank_tab }
+import ./page_helpers {
+  choose_example, enter, open_sheet, saved_sheet, start_sheet, submit_new_sheet,
+}
 import ./rules/examples { Example }
 import ./rules/saving { read_sheets }
 import ./rules/shape { Shape }
@@ -10,18 +12,6 @@ with test_tabs
 
 const no_room = "There's no room to keep this sheet, so it wasn't replaced. Forgetting replaced sheets may make some."
 
-fn start_small_sheet(tab: BrowserTab) {
-  tab.click("New sheet")
-  tab.type("Base", "1 1")
-  tab.type("Fibre", "1 1")
-  tab.click("Start")
-}
-
-fn open_hopf(tab: BrowserTab) {
-  tab.click("Examples")
-  tab.click(Example.hopf.title)
-}
-
 test "a saved sheet isn't replaced until there's room to list it" {
   set_time_limit(120s)
   tab = start_sheet("1 0 1 0 1", "1 1", 2, totals: "1 0 0 0 0 1")
@@ -29,9 +19,9 @@ test "a saved sheet isn't replaced until there's room to list it" {
   tab.reload()
   tab.set_storage_full(true)
   if each("new sheet", "example") == "example" {
-    open_hopf(tab)
+    choose_example(tab, :hopf)
   } else {
-    start_small_sheet(tab)
+    submit_new_sheet(tab, "1 1", "1 1", 2)
     expect tab.is_visible(no_room) and tab.value("Base") == "1 1"
     tab.click("Cancel")
   }
@@ -42,7 +32,7 @@ test "a saved sheet isn't replaced until there's room to list it" {
   tab.reload()
   expect tab.is_visible("5 columns") and saved_sheet(tab) == mine
   tab.set_storage_full(false)
-  start_small_sheet(tab)
+  submit_new_sheet(tab, "1 1", "1 1", 2)
   expect tab.is_visible("2 columns") and tab.is_visible("Replaced sheets")
   tab.reload()
   tab.click("Replaced sheets")
@@ -56,7 +46,7 @@ test "where nothing can be saved, a sheet is replaced all the same" {
   tab.set_storage_full(true)
   tab.visit("/")
   enter(tab, "H1", "3")
-  open_hopf(tab)
+  choose_example(tab, :hopf)
   expect tab.value("Title") == Example.hopf.title and tab.is_visible("Replaced sheets")
   tab.click("Undo")
   expect tab.value("Title") == Example.two_hopfs.title and tab.value("H1") == "3"
@@ -96,8 +86,8 @@ test "however little room is left, replacing her sheet either stores it or chang
   (before, listed) = (saved_sheet(tab), stored_list(tab))
   leave_room(tab, room)
   match way {
-    "new sheet" => start_small_sheet(tab)
-    "example" => open_hopf(tab)
+    "new sheet" => submit_new_sheet(tab, "1 1", "1 1", 2)
+    "example" => choose_example(tab, :hopf)
     else => {
       tab.click("Replaced sheets")
       tab.click("Exam")

@@ -1,7 +1,7 @@
 // Clicks that end an entry, where keeping that entry moves or changes what's being clicked.
 import json
 import test_tabs { BrowserTab, becomes_true, css, open_blank_tab, wait }
-import ../app { lit_tab, saved_sheet, start_sheet }
+import ../page_helpers { lit_tab, saved_sheet, start_sheet }
 import ../rules/editing { resized }
 import ../rules/shape { Shape }
 import ../rules/starting { from_base_and_fibre, with_totals }

@@ -1,20 +1,15 @@
 import random
-import test_tabs { BrowserTab }
-import ../app {
-  StillTabRow, degeneration_line, open_sheet, saved_sheet, shown, start_sheet, summary,
+import test_tabs
+import ../page_helpers {
+  StillTabRow, degeneration_line, open_sheet, press_all, saved_sheet, shown, start_sheet, summary,
+  text_in, with_text,
 }
 import ../rules/helpers { dimension, rank, sheet_of, total }
-import ../rules/range { Range }
 import ../rules/shape { Quantity, Shape }
 import ../rules/sheet { Sheet }
 import ./tab_row { TabRow }
 
 with test_tabs, TabRow = StillTabRow {}
-
-// Presses keys that are separated by spaces.
-pub fn press_all(tab: BrowserTab, keys: Str) {
-  for key in keys.split(' ') { tab.press(key) }
-}
 
 test "a field's old value is kept when it's typed back after an arrow key with nowhere to go" {
   set_time_limit(120s)
@@ -55,18 +50,6 @@ const fields: List<(Text, Quantity?)> = [
 
 fn first_sheet() -> Sheet {
   sheet_of(Shape { columns: 3, rows: 2 }, [(total(1), "1"), (dimension(2, 0, 1), "1")])
-}
-
-pub fn text_in(sheet: Sheet, place: Quantity?) -> Text {
-  quantity = place else return copy sheet.title
-  sheet.entries.get(quantity)?.text() else ""
-}
-
-pub fn with_text(take sheet: Sheet, place: Quantity?, text: Str) -> Sheet {
-  quantity = place else return Sheet { ..sheet, title: text }
-  if text.is_empty() { sheet.entries.swap_remove(quantity) }
-  if text.to_int() is some(number) { sheet.entries[quantity] = Range.exactly(number) }
-  sheet
 }
 
 test "whatever keys came before, ending an entry keeps what the field then holds" {

@@ -1,5 +1,5 @@
 import test_tabs { css, open_tab }
-import ../app { StillTabRow, degeneration_line, start_sheet, summary }
+import ../page_helpers { StillTabRow, degeneration_line, start_sheet, summary }
 import ./tab_row { TabRow }
 
 with test_tabs, TabRow = StillTabRow {}

@@ -1,6 +1,7 @@
 import test_tabs { BrowserTab, becomes_true, css }
-import ../app { degeneration_line, is_scrolled_into_view, lit_tab, start_sheet }
-import ../rules/examples { Example }
+import ../page_helpers {
+  choose_example, degeneration_line, is_scrolled_into_view, lit_tab, start_sheet,
+}
 
 with test_tabs
 
@@ -16,10 +17,8 @@ fn eleven_pages(width: Int) -> BrowserTab {
 }
 
 fn shows_lit(tab: BrowserTab, name: Str) -> Bool {
-  (inner, outer) = (tab.bounding_box(css("[aria-selected=true]")), tab.bounding_box(css(".pages")))
   lit_tab(tab) == [Text(name)]
-    and outer.x <= inner.x
-    and inner.x + inner.width <= outer.x + outer.width
+    and is_scrolled_into_view(tab, "[aria-selected=true]", ".pages", slack: 0.0)
 }
 
 test "opening a late page scrolls the row to its tab, and leaves the window where it is" {
@@ -78,8 +77,7 @@ test "the row follows a page that's opened by a key, by Undo or by a new sheet" 
   expect shows_lit(tab, "E∞")
   tab.click("Redo")
   expect shows_lit(tab, "E9")
-  tab.click("Examples")
-  tab.click(Example.two_hopfs.title)
+  choose_example(tab, :two_hopfs)
   expect shows_lit(tab, "E2")
 }
 

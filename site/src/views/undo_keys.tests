@@ -1,19 +1,15 @@
 // These run in Chromium, which has an undo of its own for text.
 import random
-import test_tabs { BrowserTab, css }
-import ../app { enter, open_example, open_sheet, saved_sheet }
+import test_tabs { css }
+import ../page_helpers {
+  choose_example, enter, open_example, open_sheet, press_all, saved_sheet, text_in, with_text,
+}
 import ../rules/examples { Example }
 import ../rules/helpers { dimension, total }
 import ../rules/shape { Quantity }
 import ../rules/sheet { Sheet }
-import ./kept_input { press_all, text_in, with_text }
 
 with test_tabs
-
-fn choose(tab: BrowserTab, example: Example) {
-  tab.click("Examples")
-  tab.click(example.title)
-}
 
 test "Ctrl+Z brings back the sheets before an example, and Ctrl+Y returns to it" {
   set_time_limit(120s)
@@ -21,7 +17,7 @@ test "Ctrl+Z brings back the sheets before an example, and Ctrl+Y returns to it"
   tab.click("H3")
   press_all(tab, "backspace enter")
   erased = saved_sheet(tab)
-  choose(tab, :flags)
+  choose_example(tab, :flags)
   tab.press("ctrl+z")
   expect tab.value("H3") == ""
   expect saved_sheet(tab) == erased and not erased.entries.has(total(3))
@@ -39,14 +35,14 @@ test "Ctrl+Z takes back typing that isn't kept, and otherwise does what Undo doe
   set_time_limit(120s)
   earlier = Example.circle_bundle.sheet()
   tab = open_sheet(earlier)
-  choose(tab, :hopf)
+  choose_example(tab, :hopf)
   tab.click("H3")
   press_all(tab, "5 ctrl+z")
   expect tab.value("H3") == "1" and saved_sheet(tab) == Example.hopf.sheet()
   tab.press("tab")
   tab.click("Undo")
   expect saved_sheet(tab) == earlier
-  choose(tab, :hopf)
+  choose_example(tab, :hopf)
   tab.click("H3")
   press_all(tab, each("backspace", "backspace enter"))
   tab.click("Undo")
@@ -117,7 +113,7 @@ test "however typing and undoing are mixed, she gets only sheets that she has ha
       }
       :example => {
         example = [Example.hopf, Example.flags][rng.below(2)]
-        choose(tab, example)
+        choose_example(tab, example)
         past.change_to(example.sheet())
       }
       :dialog => {
