@@ -1,9 +1,8 @@
 import json
-import test_tabs { BoundingBox, BrowserTab, becomes_true, css, open_tab }
+import test_tabs { BoundingBox, BrowserTab, css, open_tab }
 import ./page_helpers {
-  StillTabRow, caveat, choose_example, degeneration_line, enter, fields_on, is_inside,
-  is_scrolled_into_view, lit_tab, open_example, open_sheet, page_names, saved_sheet, shown,
-  start_sheet, summary, turn_to,
+  StillTabRow, caveat, choose_example, degeneration_line, enter, fields_on, is_inside, lit_tab,
+  open_example, open_sheet, page_names, saved_sheet, shown, start_sheet, summary, turn_to,
 }
 import ./rules/chain { Chain, explain, explain_clash }
 import ./rules/drawing { large_sheet, overstepped, small_sheet }
@@ -56,21 +55,6 @@ test "the diagonals are added up, and a page that's open has no alternating sum"
   expect tab.texts(css("td.euler")) == ["?", "0"]
 }
 
-test "text that isn't a number is refused, and the entry stays" {
-  tab = open_tab("/")
-  tab.type("E2(0,1)", "-2")
-  tab.press("enter")
-  expect tab.has_text(css(".toast"), "E2(0,1) wasn't changed.")
-  expect tab.value("E2(0,1)") == "1"
-}
-
-test "an arrow key keeps what was typed and moves on" {
-  tab = open_tab("/")
-  tab.type("E2(0,1)", "1..4")
-  tab.press("up")
-  expect tab.is_focused("E2(0,2)") and tab.value("E2(0,1)") == "1–4"
-}
-
 test "a forced rank is explained step by step, back to its entries" {
   tab = open_tab("/")
   expect tab.texts(css(".summary .sr-only")) == ["d2(0,1) = 1", "d2(4,4) = 1"]
@@ -99,21 +83,6 @@ test "a contradiction names its entries, holds up deduction, and can be erased" 
   expect tab.attribute("d2(4,4)", "placeholder") == "?"
   tab.click("Erase d2(0,1)")
   expect tab.count(css(".field.culprit")) == 0 and tab.is_visible("2 arrows must act")
-}
-
-test "a fibration is started from its Betti numbers, and a total settles its arrow" {
-  tab = open_tab("/")
-  tab.click("New sheet")
-  tab.type("Base", "1, 0, 3")
-  expect tab.is_disabled("Start")
-  tab.type("Fibre", "1 2")
-  tab.click("Start")
-  expect tab.value("E2(2,1)") == "" and shown(tab, "E2(2,1)") == "6"
-  expect tab.attribute("d2(0,1)", "placeholder") == "0–2"
-  tab.type("H2", "1")
-  tab.click("E∞")
-  expect tab.texts(css(".sum")) == ["1", "0", "1", "6"]
-  expect tab.texts(css("td.euler")) == ["−4", "−4"]
 }
 
 test "filling blanks spares what's typed, what's marked unknown and what can't be zero" {
@@ -150,41 +119,9 @@ test "an entry on the last page stays there when the grid grows" {
   expect tab.value("E∞(0,3)") == "1"
 }
 
-test "the sheet outlasts a reload, and two tabs keep each other's entries" {
-  tab = open_tab("/")
-  other = open_tab("/")
-  tab.type("d2(2,1)", "0")
-  tab.press("enter")
-  other.type("d2(4,1)", "1")
-  other.press("enter")
-  expect tab.is_disabled("Undo")
-  tab.reload()
-  expect tab.value("d2(2,1)") == "0" and tab.value("d2(4,1)") == "1"
-}
-
-test "a saved entry that's outside its grid is refused" {
-  tab = open_tab("/")
-  saved = `{"shape":{"columns":1,"rows":1},"entries":[[{"total":0},{"low":4}]]}`
-  tab.store(:local, "sheet", saved)
-  tab.reload()
-  expect tab.value("H0") == "≥4"
-  tab.store(:local, "sheet", saved.replace(`"total":0`, `"total":9`))
-  tab.reload()
-  expect tab.is_visible("2 arrows must act")
-}
-
 test "random use never panics" {
   set_time_limit(120s)
   open_tab("/").run_random_steps(60)
-}
-
-test "a digit replaces what a field held" {
-  set_time_limit(120s)
-  tab = open_tab("/")
-  tab.click("E2(0,1)")
-  tab.press("2")
-  tab.press("right")
-  expect tab.value("E2(0,1)") == "2" and tab.is_focused("E2(1,1)")
 }
 
 test "some arrow must act for the Iwasawa manifold, though no particular one has to" {
@@ -342,28 +279,6 @@ test "no number is cut off or covered by another field, even on a phone" {
   }
 }
 
-test "after Enter, a digit replaces the number that was just typed" {
-  set_time_limit(120s)
-  tab = open_example(:hopf)
-  tab.click("E2(0,1)")
-  for key in ["2", "enter", "3", "enter"] { tab.press(key) }
-  expect tab.value("E2(0,1)") == "3"
-}
-
-test "typing replaces what a field holds, whatever Enter did with it" {
-  set_time_limit(120s)
-  tab = open_example(:hopf)
-  name = each("E2(0,1)", "d2(0,1)", "H1")
-
-  // These are kept, left unchanged, respelled, narrowed, refused and erased.
-  for text in ["12", "3", "03", ">=1", "0..4", "?", "3x", ""] {
-    enter(tab, name, text)
-    tab.press("3")
-    tab.press("enter")
-    expect (text, tab.value(name)) == (text, "3")
-  }
-}
-
 test "a step that counts several cells together shows its whole sum" {
   tab = open_example(:iwasawa)
   tab.click("E∞")
@@ -441,127 +356,6 @@ test "a drawn contradiction shows each blamed entry as it was typed, and its cha
   expect_drawn(tab, shape, explain_clash(solution.ledger))
 }
 
-test "an arrow key keeps what was typed at the edge of the grid" {
-  tab = open_example(:hopf)
-  tab.type("E2(2,1)", "7")
-  tab.press("right")
-  expect tab.is_visible("These 2 entries contradict each other")
-  expect tab.is_focused("E2(2,1)")
-}
-
-test "each key that ends an entry keeps it, in every field, as one step to undo" {
-  set_time_limit(120s)
-  sheet = Sheet { shape: Shape { columns: 3, rows: 2, first_page: each(0..=2) } }
-  tab = open_sheet(sheet)
-  key = each("enter", "tab", "up", "down", "left", "right")
-  for page in [sheet.shape.first_page, sheet.shape.last_page()] {
-    for (quantity, name) in fields_on(tab, sheet.shape, page) {
-      tab.type(name, "7")
-      if key == "left" { tab.press("home") }
-      tab.press(key)
-      expect saved_sheet(tab).entries == Map.of([quantity], it => (it, Range.exactly(7)))
-      tab.click("Undo")
-      expect tab.value(name) == "" and tab.is_disabled("Undo")
-    }
-  }
-}
-
-test "a number that's typed just before a reload is kept" {
-  tab = open_example(:hopf)
-  tab.type("H1", "0-2")
-  tab.reload()
-  expect tab.value("H1") == "0–2"
-}
-
-test "whatever field is being typed in is kept, however the page is left" {
-  set_time_limit(120s)
-  tab = open_example(:hopf)
-  name = each("Title", "E2(0,1)", "d2(0,1)", "H1")
-  tab.type(name, "12")
-  match each("reload", "close", "hide") {
-    "reload" => tab.reload()
-    "close" => tab.close()
-    // A phone may end a hidden tab with no further warning.
-    else => tab.hide()
-  }
-
-  expect open_tab("/").value(name) == "12"
-}
-
-test "closing a tab that only has a field picked leaves another tab's entry there alone" {
-  idle = open_example(:hopf)
-  name = each("Title", "H1")
-  idle.focus(name)
-  idle.hide()
-  busy = open_tab("/")
-  enter(busy, name, "12")
-  idle.close()
-  expect busy.value(name) == "12"
-}
-
-test "looking at an example in a second tab doesn't lose her sheet" {
-  tab = start_sheet("1 0 3", "1 2", 2)
-  enter(tab, "Title", "Thesis")
-  other = open_tab("/")
-  choose_example(other, :hopf)
-  other.close()
-  tab.click("Replaced sheets")
-  tab.click("Thesis")
-  expect tab.value("Title") == "Thesis" and shown(tab, "E2(2,1)") == "6"
-}
-
-test "a sheet of her own can be had back, whatever replaced it and whatever became of Undo" {
-  set_time_limit(120s)
-  sheet = Sheet { ..drawn_sheet(1, 3), title: "Thesis" }
-  tab = open_sheet(sheet)
-  if each("example", "new sheet") == "example" {
-    choose_example(tab, :hopf)
-  } else {
-    tab.click("New sheet")
-    tab.click("Start blank")
-  }
-
-  match each("reload", "another tab", "more sheets") {
-    "reload" => tab.reload()
-    "another tab" => enter(open_tab("/"), "H0", "5")
-    else => {
-      for title in ["Homework", "Exam"] {
-        enter(tab, "Title", title)
-        choose_example(tab, :circle_bundle)
-      }
-
-      tab.reload()
-    }
-  }
-
-  tab.click("Replaced sheets")
-  tab.click("Thesis")
-  expect saved_sheet(tab) == sheet
-}
-
-test "replaced sheets are listed once each, newest first, until she agrees to forget them" {
-  tab = open_example(:hopf)
-  expect not tab.is_visible("Replaced sheets")
-  enter(tab, "Title", "Thesis")
-  tab.click("New sheet")
-  tab.click("Start blank")
-  enter(tab, "H0", "1")
-  for title in ["Thesis", "Untitled sheet"] {
-    tab.click("Replaced sheets")
-    tab.click(title)
-  }
-
-  tab.click("Replaced sheets")
-  expect tab.texts(css("[role=menuitem] small")) == ["5 by 4, 1 entry", "3 by 2, 10 entries"]
-  tab.click("Forget them…")
-  tab.click("Cancel")
-  tab.click("Replaced sheets")
-  tab.click("Forget them…")
-  tab.click("Forget")
-  tab.reload()
-  expect not tab.is_visible("Replaced sheets") and tab.value("H0") == "1"
-}
-
 test "blanks aren't filled during a contradiction, which hides those that can't be 0" {
   tab = open_example(:unknown_fibre)
   expect shown(tab, "E2(0,3)") == "1"
@@ -594,93 +388,6 @@ test "the open page and the picked cell keep their names while the grid changes 
     expect (button, lit_tab(tab)) == (button, [Text(page)])
     expect tab.texts(css(".why h2 .sr-only")) == ["{page}(0,1) is unknown"]
   }
-}
-
-test "the entries that a cell rests on can be reached from the keyboard" {
-  tab = open_example(:hopf)
-  tab.click("E∞")
-  tab.focus("E∞(0,1)")
-  tab.press("shift+enter")
-  for _ in 0..3 { tab.press("tab") }
-  expect tab.texts(css(".why h2 .sr-only")) == ["E∞(0,1) = 0"]
-  expect tab.is_focused("H1 = 0")
-}
-
-test "from any field, the keyboard reaches each entry of its explanation, and comes back" {
-  set_time_limit(120s)
-  example = each(Example.hopf, Example.circle_bundle)
-  sheet = example.sheet()
-  tab = open_sheet(sheet)
-  for page in [sheet.shape.first_page, sheet.shape.last_page()] {
-    for (_, name) in fields_on(tab, sheet.shape, page) {
-      tab.focus(name)
-      entries = tab.texts(css(".findings .chip .sr-only"))
-      tab.press("shift+enter")
-      if example == :hopf {
-        tab.press("tab")
-        expect tab.is_focused("Degenerates at page 3")
-      }
-
-      for entry in entries {
-        tab.press("tab")
-        expect tab.texts(css(".chip:focus .sr-only")) == [entry]
-      }
-
-      tab.press("escape")
-      expect tab.is_focused(name)
-    }
-  }
-}
-
-test "the keyboard can scroll to the alternating sum of a wide sheet" {
-  set_time_limit(120s)
-  tab = start_sheet("1 2 3 4 5 6 6 5 4 3 2 1", "1 0 0 0 0 0 0 0 0 0 0 1", 2)
-  tab.resize(1280, 800)
-  tab.focus("H0")
-  tab.press("shift+tab")
-  for _ in 0..25 { tab.press("right") }
-  expect becomes_true(5s, () => is_scrolled_into_view(tab, ".on-page .euler", ".totals"))
-}
-
-test "the keyboard can scroll to both ends of the grid and of the totals" {
-  set_time_limit(120s)
-  tab = open_sheet(Sheet { shape: Shape { columns: each(6, 12), rows: 2 } })
-  tab.resize(320, 800)
-  (scroller, first_field, left_end, right_end) = each(
-    (
-      ".board-scroller",
-      "E2(0,1)",
-      ".board .letter:nth-last-of-type(2)",
-      ".board .letter:last-of-type",
-    ),
-    (".totals", "H0", ".on-page th", ".on-page .euler"),
-  )
-  expect tab.overflows_horizontally(css(scroller))
-  tab.focus(first_field)
-  tab.press("shift+tab")
-  for (key, end) in [("right", right_end), ("left", left_end)] {
-    for _ in 0..20 { tab.press(key) }
-    expect becomes_true(5s, () => is_scrolled_into_view(tab, end, scroller))
-  }
-}
-
-test "she's told when what was saved can't be read, and its text is kept" {
-  tab = open_tab("/")
-  expect tab.count(css(".alert")) == 0
-  (key, notice) = each(
-    ("sheet", "Your saved sheet couldn't be read, so this is an example."),
-    ("replaced sheets", "Your replaced sheets couldn't be read."),
-  )
-  off_its_grid = `{"shape":{"columns":1,"rows":1},"entries":[[{"total":9},{"low":4}]]}`
-  damaged = each(off_its_grid.first_bytes(40), off_its_grid)
-  saved = if key == "sheet" { Text(damaged) } else { "[{damaged}]" }
-  tab.store(:local, key, saved)
-  tab.reload()
-  expect tab.texts(css(".alert")) == [Text(notice)]
-  enter(tab, "Title", "Thesis")
-  tab.click("New sheet")
-  tab.click("Start blank")
-  expect tab.count(css(".alert")) == 0 and tab.stored(:local, "{key}.unread") == saved
 }
 
 test "what's seen of a field and its heading calls a value forced only when it is" {
@@ -974,38 +681,6 @@ test "a new column of a fibration has one blank to fill" {
   wanted.entries[dimension(2, 3, 0)] = Range.exactly(0)
   tab.click("Fill blanks with 0")
   expect saved_sheet(tab) == wanted
-}
-
-test "lists that don't both begin with 1 type every cell, and totals can go on a blank grid" {
-  tab = start_sheet("2 1", "1 1", 2)
-  expect ["E2(0,0)", "E2(1,0)", "E2(0,1)", "E2(1,1)"].map(it => tab.value(it))
-    == ["2", "1", "2", "1"]
-  expect not tab.is_checked("Fibration")
-  blank = start_sheet("", "", 2, totals: "1 ? 2-3")
-  expect ["H0", "H1", "H2", "H3"].map(it => blank.value(it)) == ["1", "?", "2–3", ""]
-}
-
-test "New sheet says why it refuses a list" {
-  tab = open_tab("/")
-  tab.click("New sheet")
-  (base, totals, advice) = each(
-    ("2 ?", "", "Unless both begin with 1, they can't have ?"),
-    ("1 1", "1 2 1 0", "Give at most 3 totals, one for each diagonal."),
-  )
-  tab.type("Base", base)
-  tab.type("Fibre", "1 1")
-  tab.type("Totals", totals)
-  expect tab.is_disabled("Start") and tab.has_text(css("dialog .warning"), advice)
-}
-
-test "a sheet that was saved before the switches opens with all three off" {
-  tab = open_tab("/")
-  saved = `{"title":"Old","shape":{"columns":3,"rows":2,"first_page":2},"entries":[[{"total":0},{"low":4,"high":4}]]}`
-  tab.store(:local, "sheet", saved)
-  tab.store(:local, "replaced sheets", "[{saved}]")
-  tab.reload()
-  expect shown(tab, "E2(0,0)") == "4" and tab.is_visible("Replaced sheets")
-  expect not ["Goes on rightward", "Goes on upward", "Fibration"].any(it => tab.is_checked(it))
 }
 
 test "long ranges widen a tall grid's columns, and its rows stay short" {

@@ -1,16 +1,85 @@
+// Replacing a sheet, and getting it back.
 import json
-import test_tabs { BrowserTab, css, open_blank_tab }
+import test_tabs { BrowserTab, css, open_blank_tab, open_tab }
 import ./page_helpers {
-  choose_example, enter, open_sheet, saved_sheet, start_sheet, submit_new_sheet,
+  StillTabRow, choose_example, enter, open_example, open_sheet, saved_sheet, shown, start_sheet,
+  submit_new_sheet,
 }
 import ./rules/examples { Example }
+import ./rules/helpers { drawn_sheet }
 import ./rules/saving { read_sheets }
 import ./rules/shape { Shape }
 import ./rules/sheet { Sheet }
+import ./views/tab_row { TabRow }
 
 with test_tabs
 
 const no_room = "There's no room to keep this sheet, so it wasn't replaced. Forgetting replaced sheets may make some."
+
+test "looking at an example in a second tab doesn't lose her sheet" with TabRow = StillTabRow {} {
+  tab = start_sheet("1 0 3", "1 2", 2)
+  enter(tab, "Title", "Thesis")
+  other = open_tab("/")
+  choose_example(other, :hopf)
+  other.close()
+  tab.click("Replaced sheets")
+  tab.click("Thesis")
+  expect tab.value("Title") == "Thesis" and shown(tab, "E2(2,1)") == "6"
+}
+
+test "a sheet of her own can be had back, whatever replaced it and whatever became of Undo"
+    with TabRow = StillTabRow {} {
+  set_time_limit(120s)
+  sheet = Sheet { ..drawn_sheet(1, 3), title: "Thesis" }
+  tab = open_sheet(sheet)
+  if each("example", "new sheet") == "example" {
+    choose_example(tab, :hopf)
+  } else {
+    tab.click("New sheet")
+    tab.click("Start blank")
+  }
+
+  match each("reload", "another tab", "more sheets") {
+    "reload" => tab.reload()
+    "another tab" => enter(open_tab("/"), "H0", "5")
+    else => {
+      for title in ["Homework", "Exam"] {
+        enter(tab, "Title", title)
+        choose_example(tab, :circle_bundle)
+      }
+
+      tab.reload()
+    }
+  }
+
+  tab.click("Replaced sheets")
+  tab.click("Thesis")
+  expect saved_sheet(tab) == sheet
+}
+
+test "replaced sheets are listed once each, newest first, until she agrees to forget them"
+    with TabRow = StillTabRow {} {
+  tab = open_example(:hopf)
+  expect not tab.is_visible("Replaced sheets")
+  enter(tab, "Title", "Thesis")
+  tab.click("New sheet")
+  tab.click("Start blank")
+  enter(tab, "H0", "1")
+  for title in ["Thesis", "Untitled sheet"] {
+    tab.click("Replaced sheets")
+    tab.click(title)
+  }
+
+  tab.click("Replaced sheets")
+  expect tab.texts(css("[role=menuitem] small")) == ["5 by 4, 1 entry", "3 by 2, 10 entries"]
+  tab.click("Forget them…")
+  tab.click("Cancel")
+  tab.click("Replaced sheets")
+  tab.click("Forget them…")
+  tab.click("Forget")
+  tab.reload()
+  expect not tab.is_visible("Replaced sheets") and tab.value("H0") == "1"
+}
 
 test "a saved sheet isn't replaced until there's room to list it" {
   set_time_limit(120s)

@@ -1,15 +1,121 @@
+// Typing, and the keys and exits that keep it. clicking.tests and undo_keys.tests have the rest.
 import random
-import test_tabs
+import test_tabs { css, open_tab }
 import ../page_helpers {
-  StillTabRow, degeneration_line, open_sheet, press_all, saved_sheet, shown, start_sheet, summary,
-  text_in, with_text,
+  StillTabRow, degeneration_line, enter, fields_on, open_example, open_sheet, press_all,
+  saved_sheet, shown, start_sheet, summary, text_in, with_text,
 }
 import ../rules/helpers { dimension, rank, sheet_of, total }
+import ../rules/range { Range }
 import ../rules/shape { Quantity, Shape }
 import ../rules/sheet { Sheet }
 import ./tab_row { TabRow }
 
 with test_tabs, TabRow = StillTabRow {}
+
+test "text that isn't a number is refused, and the entry stays" {
+  tab = open_tab("/")
+  tab.type("E2(0,1)", "-2")
+  tab.press("enter")
+  expect tab.has_text(css(".toast"), "E2(0,1) wasn't changed.")
+  expect tab.value("E2(0,1)") == "1"
+}
+
+test "a digit replaces what a field held" {
+  set_time_limit(120s)
+  tab = open_tab("/")
+  tab.click("E2(0,1)")
+  tab.press("2")
+  tab.press("right")
+  expect tab.value("E2(0,1)") == "2" and tab.is_focused("E2(1,1)")
+}
+
+test "after Enter, a digit replaces the number that was just typed" {
+  set_time_limit(120s)
+  tab = open_example(:hopf)
+  tab.click("E2(0,1)")
+  for key in ["2", "enter", "3", "enter"] { tab.press(key) }
+  expect tab.value("E2(0,1)") == "3"
+}
+
+test "typing replaces what a field holds, whatever Enter did with it" {
+  set_time_limit(120s)
+  tab = open_example(:hopf)
+  name = each("E2(0,1)", "d2(0,1)", "H1")
+
+  // These are kept, left unchanged, respelled, narrowed, refused and erased.
+  for text in ["12", "3", "03", ">=1", "0..4", "?", "3x", ""] {
+    enter(tab, name, text)
+    tab.press("3")
+    tab.press("enter")
+    expect (text, tab.value(name)) == (text, "3")
+  }
+}
+
+test "an arrow key keeps what was typed and moves on" {
+  tab = open_tab("/")
+  tab.type("E2(0,1)", "1..4")
+  tab.press("up")
+  expect tab.is_focused("E2(0,2)") and tab.value("E2(0,1)") == "1–4"
+}
+
+test "an arrow key keeps what was typed at the edge of the grid" {
+  tab = open_example(:hopf)
+  tab.type("E2(2,1)", "7")
+  tab.press("right")
+  expect tab.is_visible("These 2 entries contradict each other")
+  expect tab.is_focused("E2(2,1)")
+}
+
+test "each key that ends an entry keeps it, in every field, as one step to undo" {
+  set_time_limit(120s)
+  sheet = Sheet { shape: Shape { columns: 3, rows: 2, first_page: each(0..=2) } }
+  tab = open_sheet(sheet)
+  key = each("enter", "tab", "up", "down", "left", "right")
+  for page in [sheet.shape.first_page, sheet.shape.last_page()] {
+    for (quantity, name) in fields_on(tab, sheet.shape, page) {
+      tab.type(name, "7")
+      if key == "left" { tab.press("home") }
+      tab.press(key)
+      expect saved_sheet(tab).entries == Map.of([quantity], it => (it, Range.exactly(7)))
+      tab.click("Undo")
+      expect tab.value(name) == "" and tab.is_disabled("Undo")
+    }
+  }
+}
+
+test "a number that's typed just before a reload is kept" {
+  tab = open_example(:hopf)
+  tab.type("H1", "0-2")
+  tab.reload()
+  expect tab.value("H1") == "0–2"
+}
+
+test "whatever field is being typed in is kept, however the page is left" {
+  set_time_limit(120s)
+  tab = open_example(:hopf)
+  name = each("Title", "E2(0,1)", "d2(0,1)", "H1")
+  tab.type(name, "12")
+  match each("reload", "close", "hide") {
+    "reload" => tab.reload()
+    "close" => tab.close()
+    // A phone may end a hidden tab with no further warning.
+    else => tab.hide()
+  }
+
+  expect open_tab("/").value(name) == "12"
+}
+
+test "closing a tab that only has a field picked leaves another tab's entry there alone" {
+  idle = open_example(:hopf)
+  name = each("Title", "H1")
+  idle.focus(name)
+  idle.hide()
+  busy = open_tab("/")
+  enter(busy, name, "12")
+  idle.close()
+  expect busy.value(name) == "12"
+}
 
 test "a field's old value is kept when it's typed back after an arrow key with nowhere to go" {
   set_time_limit(120s)
