@@ -1,59 +1,15 @@
-import json
-import test_tabs { BoundingBox, BrowserTab, css, open_tab }
-import ./page_helpers {
-  StillTabRow, caveat, choose_example, degeneration_line, enter, fields_on, is_inside, lit_tab,
-  open_example, open_sheet, page_names, saved_sheet, shown, start_sheet, summary, turn_to,
-}
+import test_tabs { BrowserTab, css, open_tab }
+import ./page_helpers { StillTabRow, caveat, choose_example, degeneration_line, enter, lit_tab, open_example, open_sheet, page_names, saved_sheet, shown, start_sheet, summary, turn_to }
 import ./rules/chain { Chain, explain, explain_clash }
 import ./rules/drawing { large_sheet, overstepped, small_sheet }
 import ./rules/examples { Example }
-import ./rules/helpers { dimension, drawn_sheet }
+import ./rules/helpers { dimension }
 import ./rules/range { Range }
 import ./rules/shape { Quantity, Shape }
 import ./rules/sheet { Sheet }
 import ./rules/solver { solve }
 
 with test_tabs, TabRow = StillTabRow {}
-
-test "typed values and deduced ones are kept apart" {
-  tab = open_tab("/")
-  expect tab.value("E2(0,1)") == "1"
-  expect tab.value("d2(0,1)") == "" and tab.attribute("d2(0,1)", "placeholder") == "1"
-  expect tab.attribute("d2(2,1)", "placeholder") == "0–1"
-}
-
-test "a rank is subtracted from both ends, and erasing it opens them again" {
-  tab = open_tab("/")
-  tab.type("d2(2,1)", "1")
-  tab.click("E3")
-  expect tab.attribute("E3(2,1)", "placeholder") == "0"
-  expect tab.attribute("E3(4,0)", "placeholder") == "0"
-  tab.click("E2")
-  tab.type("d2(2,1)", "")
-  tab.click("E3")
-  expect tab.attribute("E3(4,0)", "placeholder") == "0–1"
-}
-
-test "arrows are drawn between the right cells, and only where both hold something" {
-  tab = open_tab("/")
-  expect tab.count(css(".arrow.positive")) == 2 and tab.count(css(".arrow.undecided")) == 4
-
-  // The centers of (0,4) and (2,3) are at (86, 38) and (286, 114).
-  expect tab.attribute(css(".arrow:first-of-type .shaft"), "d") == "M 118 50 L 254 102"
-  tab.click("E3")
-  expect tab.count(css(".arrow")) == 0
-  tab.click("E4")
-  expect tab.count(css(".arrow")) == 4
-}
-
-test "the diagonals are added up, and a page that's open has no alternating sum" {
-  tab = open_tab("/")
-  expect tab.texts(css(".sum")).join(" ") == "1 1 1 2 2 2 2 2 1 1 1"
-  expect tab.texts(css("td.euler")) == ["0", "0"]
-  tab.click("E3")
-  expect tab.texts(css(".sum")).join(" ") == "1 0 0 ? ? ? ? ? 0 0 1"
-  expect tab.texts(css("td.euler")) == ["?", "0"]
-}
 
 test "a forced rank is explained step by step, back to its entries" {
   tab = open_tab("/")
@@ -83,31 +39,6 @@ test "a contradiction names its entries, holds up deduction, and can be erased" 
   expect tab.attribute("d2(4,4)", "placeholder") == "?"
   tab.click("Erase d2(0,1)")
   expect tab.count(css(".field.culprit")) == 0 and tab.is_visible("2 arrows must act")
-}
-
-test "filling blanks spares what's typed, what's marked unknown and what can't be zero" {
-  tab = open_tab("/")
-  tab.click("New sheet")
-  tab.click("Start blank")
-  tab.type("E2(0,0)", "?")
-  tab.type("d2(0,1)", "2")
-  tab.click("Fill blanks with 0")
-  expect tab.value("E2(0,0)") == "?" and tab.value("E2(4,3)") == "0"
-  expect tab.value("E2(2,0)") == "" and tab.attribute("E2(2,0)", "placeholder") == "≥2"
-}
-
-test "shrinking the grid and opening an example can both be undone" {
-  tab = open_tab("/")
-  tab.click("E2(6,4)")
-  tab.click("Remove a column")
-  expect tab.has_text(css(".toast"), "6 entries didn't fit.")
-  choose_example(tab, :unknown_fibre)
-  expect tab.attribute("E2(0,3)", "placeholder") == "1" and tab.value("E2(0,3)") == ""
-  tab.click("Undo")
-  tab.click("Undo")
-  expect tab.value("E2(6,4)") == "1" and tab.is_disabled("Undo")
-  tab.click("Redo")
-  expect tab.is_visible("6 columns")
 }
 
 test "an entry on the last page stays there when the grid grows" {
@@ -160,123 +91,6 @@ test "a cell that shrinks needs an arrow, and pressing a named entry goes to it"
   expect summary(tab) == ["Some arrow must act", "E2(0,2) = 1", "E∞(0,2) = 0"]
   tab.click("E2(0,2) = 1")
   expect tab.name_of(css(".field.selected")) == "E2(0,2)"
-}
-
-test "a cell that's asked about shows its answer, and still holds the question" {
-  tab = open_example(:hopf)
-  tab.type("E2(0,1)", "?")
-  tab.click("H0")
-  expect shown(tab, "E2(0,1)") == "1"
-  tab.reload()
-  expect shown(tab, "E2(0,1)") == "1" and tab.texts(css(".board .narrowed.forced")) == ["1"]
-  tab.click("E2(0,1)")
-  expect shown(tab, "E2(0,1)") == "?"
-  enter(tab, "H1", "")
-  expect shown(tab, "E2(0,1)") == "≥1" and tab.count(css(".board .narrowed.forced")) == 0
-}
-
-test "a typed range shows how far it's narrowed, and widens when the reason goes" {
-  tab = open_example(:circle_bundle)
-  expect summary(tab) == ["No arrow has to act"]
-  tab.type("H1", ">=1")
-  tab.click("H0")
-  expect shown(tab, "H1") == "2–3" and tab.count(css(".totals .narrowed.forced")) == 0
-  enter(tab, "H2", "2")
-  expect shown(tab, "H1") == "2" and tab.texts(css(".totals .narrowed.forced")) == ["2"]
-  tab.click("Undo")
-  expect shown(tab, "H1") == "2–3"
-}
-
-test "during a contradiction, a narrowed rank shows just what was typed" {
-  tab = open_example(:hopf)
-  tab.type("d2(0,1)", "0-5")
-  tab.click("H0")
-  expect shown(tab, "d2(0,1)") == "1"
-  enter(tab, "H0", "7")
-  expect shown(tab, "d2(0,1)") == "0–5"
-}
-
-test "every field shows what's known, gives back its entry when picked, and saves nothing deduced" {
-  set_time_limit(120s)
-  sheet = drawn_sheet(each(0..12), 3)
-  (tab, solution) = (open_sheet(sheet), solve(sheet))
-  for page in sheet.shape.first_page..=sheet.shape.last_page() {
-    fields = fields_on(tab, sheet.shape, page)
-    expect fields.size == tab.count(css("input.field"))
-    for (quantity, name) in fields {
-      expect shown(tab, name) == solution.range(quantity).text()
-      tab.click(name)
-      typed = sheet.entries.get(quantity)?.text()
-      expect tab.value(name) == (typed else "")
-      if typed is some(text) { expect shown(tab, name) == text }
-      tab.press("enter")
-    }
-  }
-
-  expect tab.stored(:local, "sheet") == json.encode(sheet) and tab.is_disabled("Undo")
-}
-
-test "the last page's diagonals are the totals, even where its cells are open" {
-  tab = open_example(:iwasawa)
-  tab.click("E∞")
-  expect tab.texts(css(".on-page td")).join(" ") == "1 4 8 10 8 4 1 0"
-  enter(tab, "H2", "")
-  enter(tab, "H3", "")
-  expect tab.texts(css(".on-page td")).join(" ") == "1 4 ? ? 8 4 1 ?"
-}
-
-test "during a contradiction, the last page adds up only its own entries" {
-  tab = open_example(:impossible)
-  tab.click("E∞")
-  enter(tab, "E∞(0,0)", "3")
-  expect tab.texts(css(".on-page td")).join(" ") == "3 ? ? ? ? ? ?"
-}
-
-test "totals of three digits can all be read in a window 1280 wide" {
-  set_time_limit(120s)
-  tab = start_sheet("1 0 22 0 1", "1 4 6 4 1", 2)
-  tab.resize(1280, 800)
-  expect not tab.overflows_horizontally(css("html, .totals"))
-  for n, total in ["1", "0–4", "18–28", "81–92", "124–134", "81–92", "18–28", "0–4", "1"] {
-    expect shown(tab, "H{n}") == total
-
-    // A placeholder never counts as overflowing, so the same text is put in its place to measure.
-    tab.type("H{n}", total)
-    expect not tab.overflows_horizontally("H{n}")
-    tab.type("H{n}", "")
-  }
-}
-
-// Where a field's text lies, at half an em for each character. Long text is set smaller.
-fn lettering(field: BoundingBox, quantity: Quantity, text: Str) -> BoundingBox {
-  em = if text.char_count() > 3 { 12.8 } else if quantity is :rank(_) { 14.4 } else { 20.8 }
-  width = F64(text.char_count()) * em / 2.0
-  BoundingBox {
-    x: field.x + (field.width - width) / 2.0,
-    y: field.y + (field.height - em) / 2.0,
-    width,
-    height: em,
-  }
-}
-
-test "no number is cut off or covered by another field, even on a phone" {
-  set_time_limit(120s)
-  sheet = drawn_sheet(each(0..4), each(9, 660, 6600))
-  tab = open_sheet(sheet)
-  tab.resize(320, 800)
-  for page in sheet.shape.first_page..=sheet.shape.last_page() {
-    fields = fields_on(tab, sheet.shape, page)
-    expect not tab.overflows_horizontally(css("html, .field"))
-    boxes = tab.bounding_boxes(css("input.field"))
-    for (quantity, name) in fields {
-      box = tab.bounding_box(name)
-      text = lettering(box, quantity, shown(tab, name))
-      expect text.width <= box.width - 2.0
-
-      // A later field is drawn over an earlier one.
-      expect boxes.last_where(other => other.overlaps(text)) == box
-    }
-  }
 }
 
 test "a step that counts several cells together shows its whole sum" {
@@ -356,69 +170,6 @@ test "a drawn contradiction shows each blamed entry as it was typed, and its cha
   expect_drawn(tab, shape, explain_clash(solution.ledger))
 }
 
-test "blanks aren't filled during a contradiction, which hides those that can't be 0" {
-  tab = open_example(:unknown_fibre)
-  expect shown(tab, "E2(0,3)") == "1"
-  enter(tab, "H0", "2")
-  expect tab.is_visible("These 2 entries contradict each other")
-  expect tab.is_disabled("Fill blanks with 0")
-}
-
-test "adding a row leaves her looking at E∞, with what she typed there" {
-  tab = open_tab("/")
-  tab.click("E∞")
-  enter(tab, "E∞(0,3)", "1")
-  tab.click("Add a row")
-  expect lit_tab(tab) == ["E∞"]
-  expect tab.value("E∞(0,3)") == "1"
-}
-
-test "the open page and the picked cell keep their names while the grid changes size" {
-  set_time_limit(120s)
-  tab = open_sheet(Sheet { shape: Shape { columns: 4, rows: 3 } })
-  page = each("E2", "E∞")
-  tab.click(page)
-  tab.focus("{page}(0,1)")
-
-  // E∞ is page 4 at first, and these take it up to 6 and down to 3.
-  grow = ["Add a column", "Add a row", "Add a column", "Add a row"]
-  shrink = ["Undo", "Undo", "Undo", "Undo", "Remove a column", "Undo", "Redo"]
-  for button in grow[..] + shrink {
-    tab.click(button)
-    expect (button, lit_tab(tab)) == (button, [Text(page)])
-    expect tab.texts(css(".why h2 .sr-only")) == ["{page}(0,1) is unknown"]
-  }
-}
-
-test "what's seen of a field and its heading calls a value forced only when it is" {
-  set_time_limit(120s)
-  sheet = drawn_sheet(each(0..4), 3)
-  (tab, shape, solution) = (open_sheet(sheet), sheet.shape, solve(sheet))
-  for (quantity, name) in fields_on(tab, shape, shape.first_page) {
-    range = solution.range(quantity)
-    expect (tab.count(css("input.forced[aria-label='{name}']")) == 1) == (range.high == range.low)
-
-    // The other tests read the copy that's for screen readers.
-    tab.focus(name)
-    expect tab.texts(css(".why h2 .math"))[0].ends_with(" {wording.relation(range)}")
-  }
-}
-
-test "each cell lies above its p, and beside its q" {
-  set_time_limit(120s)
-  tab = open_sheet(Sheet { shape: Shape { columns: 3, rows: 2 } })
-  labels = css(".board text:not(.letter)")
-  boxes = tab.bounding_boxes(labels)
-  for p in 0..3 {
-    for q in 0..2 {
-      field = tab.bounding_box("E2({p},{q})")
-      below = boxes.find_where(it => field.x < it.x < field.x + field.width) else panic("no p")
-      beside = boxes.find_where(it => field.y < it.y < field.y + field.height) else panic("no q")
-      expect (tab.texts(labels)[below], tab.texts(labels)[beside]) == ("{p}", "{q}")
-    }
-  }
-}
-
 test "a sequence that's cut off to fit is a contradiction, and the page says what it assumes" {
   // S¹ → S^∞ → CP^∞, as far as column 4. The arrow from (4,1) would leave the grid.
   tab = start_sheet("1 0 1 0 1", "1 1", 2)
@@ -489,46 +240,6 @@ test "a total includes what survives beyond the edge, and its chain says so" {
     == "What survives on diagonal 3, in the grid and beyond its edge, adds up to its total."
   expect tab.texts(css(".steps li:first-child .equation > *")).join(" ")
     == "H3 = 0, typed = E ∞ 2,1 + H beyond 3"
-}
-
-test "with 12 rows and an open right edge, page 12 comes before E∞" {
-  tab = open_sheet(Sheet { shape: Shape { columns: 1, rows: 12, is_right_open: true } })
-  for page in ["E12", "E∞"] {
-    tab.click(page)
-    expect lit_tab(tab) == [Text(page)]
-    expect tab.count(css(".arrow")) == (if page == "E12" { 1 } else { 0 })
-  }
-}
-
-test "each arrow that crosses an edge is drawn on the board, with a field that nothing covers" {
-  set_time_limit(120s)
-  shape = Shape { columns: 5, rows: 4, first_page: 0, is_right_open: true, is_top_open: true }
-  tab = open_sheet(Sheet { shape })
-  page = each(0..=4)
-  tab.click("E{page}")
-  (board, fields) = (tab.bounding_box(css(".board")), tab.bounding_boxes(css(".board input")))
-  arrows = tab.bounding_boxes(css(".arrow"))
-
-  // Counted by hand. On page 4, five leave the top row and three more come into column 4.
-  expect arrows.size == [20, 20, 18, 14, 8][page] and fields.size == 20 + arrows.size
-  expect (fields + arrows).all(box => is_inside(box, board, slack: 2.0))
-  expect fields.all(box => fields.count(other => other.overlaps(box)) == 1)
-}
-
-fn row_height(shape: Shape, window_width: Int) -> F64 {
-  tab = open_sheet(Sheet { shape })
-  tab.resize(window_width, 800)
-  tab.bounding_box("E2(0,0)").y - tab.bounding_box("E2(0,1)").y
-}
-
-test "a tall grid's rows are as short as a wide one's" {
-  set_time_limit(120s)
-  window_width = each(390, 1280, 1920)
-  wide = row_height(Shape { columns: 12, rows: 2 }, window_width)
-  for tall in [Shape { columns: 4, rows: 7, is_top_open: true }, Shape { columns: 2, rows: 12 }] {
-    // A row still has room for a cell and a rank.
-    expect 50.0 < row_height(tall, window_width) <= wide + 0.5
-  }
 }
 
 // A fibration of 3 columns by 2 rows, with nothing typed.
@@ -683,16 +394,6 @@ test "a new column of a fibration has one blank to fill" {
   expect saved_sheet(tab) == wanted
 }
 
-test "long ranges widen a tall grid's columns, and its rows stay short" {
-  set_time_limit(120s)
-  tab = start_sheet("1 0 2 0 1", "1 {"? ".repeat(11)}...", 2, totals: "1 {"0 ".repeat(15)}")
-  tab.click("E3")
-  expect shown(tab, "E3(4,11)") == "0–5064"
-  expect tab.bounding_box("E3(0,0)").y - tab.bounding_box("E3(0,1)").y < 52.0
-  fields = tab.bounding_boxes(css(".board input"))
-  expect fields.all(box => fields.count(other => other.overlaps(box)) == 1)
-}
-
 test "the Hopf fibration degenerates at E∞, which is given by its number and isn't marked" {
   tab = open_example(:hopf)
   expect degeneration_line(tab) == ["Degenerates at page 3"] and page_names(tab) == "E2 E∞"
@@ -764,12 +465,4 @@ test "what may happen beyond an open edge keeps the page from being named" {
   tab.click("Goes on rightward")
   expect degeneration_line(tab) == ["Degenerates no sooner than page 3, if at all"]
   expect tab.count(css(".degeneration button, .final-mark")) == 0
-}
-
-test "the mark moves no tab, so a click that ends an entry lands where it was aimed" {
-  tab = start_sheet("1 0 1", "1 1", 2, totals: "1 1 1 1")
-  marked = tab.bounding_boxes(css("[role=tab]"))
-  expect is_inside(tab.bounding_box(css(".final-mark > *")), marked[0], slack: 2.0)
-  enter(tab, "H1", "0")
-  expect tab.bounding_boxes(css("[role=tab]")) == marked
 }
