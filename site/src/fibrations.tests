@@ -163,3 +163,16 @@ test "narrowing that would never end gives up, and warns that a contradiction ma
   tab = start_sheet("1 1", "1 ?", 1, totals: "1 2 0")
   expect shown(tab, "E1(0,1)") == "≥20" and tab.is_visible(caveat)
 }
+
+test "a cell that's picked says whether it's in the base or the fibre" {
+  tab = start_sheet("1 0 1", "1 1", 2)
+  for (place, rest) in [
+    ("(0,0)", " It's in both the base and the fibre. You typed 1."),
+    ("(2,0)", " It's in the base. You typed 1."),
+    ("(0,1)", " It's in the fibre. You typed 1."),
+    ("(2,1)", ""),
+  ] {
+    tab.click("E2{place}")
+    expect tab.texts(css(".description")) == ["The dimension of {place} on page 2.{rest}"]
+  }
+}

@@ -1,6 +1,6 @@
 // Where the cells and the arrows are drawn.
 import test_tabs { css, open_tab }
-import ../page_helpers { StillTabRow, open_sheet }
+import ../page_helpers { StillTabRow, is_inside, open_sheet, start_sheet }
 import ../rules/shape { Shape }
 import ../rules/sheet { Sheet }
 import ./tab_row { TabRow }
@@ -32,4 +32,19 @@ test "each cell lies above its p, and beside its q" {
       expect (tab.texts(labels)[below], tab.texts(labels)[beside]) == ("{p}", "{q}")
     }
   }
+}
+
+test "picking a total or a cell lights its diagonal, and picking an arrow lights nothing" {
+  set_time_limit(120s)
+  tab = start_sheet("1 0 1", "1 1", 2)
+  cells = Shape { columns: 3, rows: 2 }.cells(2).map(cell => "E2({cell.p},{cell.q})")
+  for (picked, wanted) in [("H2", "E2(1,1) E2(2,0)"), ("E2(2,1)", "E2(2,1)")] {
+    tab.click(picked)
+    lit = tab.bounding_boxes(css(".square.lit"))
+    covered = cells.filter(name => lit.any(square => is_inside(tab.bounding_box(name), square)))
+    expect covered.join(" ") == wanted and lit.size == covered.size
+  }
+
+  tab.click("d2(0,1)")
+  expect tab.count(css(".square.lit")) == 0
 }

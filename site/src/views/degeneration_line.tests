@@ -1,8 +1,8 @@
 // The line that says where the sequence degenerates, and the mark on that page's tab.
 import test_tabs { css, open_tab }
 import ../page_helpers {
-  StillTabRow, choose_example, degeneration_line, enter, lit_tab, open_example, page_names,
-  saved_sheet, start_sheet,
+  StillTabRow, caveat, choose_example, degeneration_line, enter, lit_tab, open_example, page_names,
+  saved_sheet, shown, start_sheet, summary,
 }
 import ../rules/examples { Example }
 import ./tab_row { TabRow }
@@ -80,4 +80,24 @@ test "what may happen beyond an open edge keeps the page from being named" {
   tab.click("Goes on rightward")
   expect degeneration_line(tab) == ["Degenerates no sooner than page 3, if at all"]
   expect tab.count(css(".degeneration button, .final-mark")) == 0
+}
+
+test "a 0 in the fibre says nothing beyond an open edge, so its row keeps the page from being named" {
+  tab = start_sheet("1 ? ? ? ? ? ? ...", "1 1 0", 2, totals: "1 0 0 0 0 0 0 0")
+  expect summary(tab)[0] == "4 arrows must act"
+  expect degeneration_line(tab) == ["Degenerates somewhere from page 3 to page 4"]
+  expect tab.has_text(css(".summary"), "Every rank is settled.")
+  tab.click("Remove a row")
+  expect summary(tab)[0] == "4 arrows must act"
+  expect degeneration_line(tab) == ["Degenerates at page 3"]
+}
+
+test "the line shows along with the warning about open cells, and stays when that goes" {
+  tab = start_sheet("1 0 2", "1 1-5", 2, totals: "1 0")
+  expect shown(tab, "E2(0,1)") == "1–2"
+  expect summary(tab) == ["1 arrow must act", "d2(0,1) is 1 to 2"]
+  expect degeneration_line(tab) == ["Degenerates at page 3"] and tab.is_visible(caveat)
+  enter(tab, "H2", "1")
+  expect shown(tab, "E2(0,1)") == "1" and shown(tab, "H3") == "2"
+  expect degeneration_line(tab) == ["Degenerates at page 3"] and not tab.is_visible(caveat)
 }

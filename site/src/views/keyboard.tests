@@ -1,7 +1,8 @@
 // Getting about the page by keyboard.
 import test_tabs { becomes_true, css }
 import ../page_helpers {
-  StillTabRow, fields_on, is_scrolled_into_view, open_example, open_sheet, start_sheet,
+  StillTabRow, fields_on, is_scrolled_into_view, lit_tab, open_example, open_sheet, press_all,
+  start_sheet,
 }
 import ../rules/examples { Example }
 import ../rules/shape { Shape }
@@ -76,4 +77,13 @@ test "the keyboard can scroll to both ends of the grid and of the totals" {
     for _ in 0..20 { tab.press(key) }
     expect becomes_true(5s, () => is_scrolled_into_view(tab, end, scroller))
   }
+}
+
+test "Escape goes back to the picked field, even after the line has opened another page" {
+  tab = open_example(:hopf)
+  tab.click("E2(0,1)")
+  press_all(tab, "shift+enter tab enter")
+  expect lit_tab(tab) == ["E∞"]
+  tab.press("escape")
+  expect lit_tab(tab) == ["E2"] and tab.is_focused("E2(0,1)")
 }

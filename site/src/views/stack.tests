@@ -1,6 +1,6 @@
 // The tabs, and which page is open. tab_row.tests has their scrolling.
 import test_tabs { css, open_tab }
-import ../page_helpers { StillTabRow, enter, lit_tab, open_sheet }
+import ../page_helpers { StillTabRow, enter, lit_tab, open_example, open_sheet, start_sheet }
 import ../rules/shape { Shape }
 import ../rules/sheet { Sheet }
 
@@ -39,4 +39,31 @@ test "with 12 rows and an open right edge, page 12 comes before E∞" {
     expect lit_tab(tab) == [Text(page)]
     expect tab.count(css(".arrow")) == (if page == "E12" { 1 } else { 0 })
   }
+}
+
+test "a page that shrinking took away is open again once the grid grows" {
+  tab = start_sheet("", "", 2)
+  tab.click("E4")
+  tab.click("Remove a column")
+  expect lit_tab(tab) == ["E∞"]
+  tab.click("Add a column")
+  expect lit_tab(tab) == ["E4"]
+}
+
+test "a miniature has a line for each arrow, and a dot for each cell that's small if it's empty" {
+  tab = open_example(:hopf)
+
+  // The drawing's y runs downward, so on this grid of two rows it's 1 - q.
+  (position, large, lines) = each((1, "0,0 0,1 2,0 2,1", 1), (2, "0,0 2,1", 0))
+  miniature = "[role=tab]:nth-child({position}) .miniature"
+  expect tab.count(css("{miniature} circle")) == 6
+  for p in 0..3 {
+    for q in 0..2 {
+      radius = tab.attribute(css("{miniature} circle[cx='{p}'][cy='{1 - q}']"), "r")
+      expect radius == (if large.contains("{p},{q}") { "0.24" } else { "0.07" })
+    }
+  }
+
+  expect tab.count(css("{miniature} path")) == lines
+  expect tab.count(css("{miniature} path[d='M 0 0 L 2 1']")) == lines
 }

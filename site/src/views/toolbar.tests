@@ -1,6 +1,10 @@
 // Filling blanks and resizing.
 import test_tabs { css, open_tab }
-import ../page_helpers { StillTabRow, choose_example, enter, open_example, shown }
+import ../page_helpers {
+  StillTabRow, choose_example, degeneration_line, enter, open_example, saved_sheet, shown,
+  start_sheet, summary,
+}
+import ../rules/helpers { sheet_of, total }
 import ./tab_row { TabRow }
 
 with test_tabs, TabRow = StillTabRow {}
@@ -36,4 +40,25 @@ test "shrinking the grid and opening an example can both be undone" {
   expect tab.value("E2(6,4)") == "1" and tab.is_disabled("Undo")
   tab.click("Redo")
   expect tab.is_visible("6 columns")
+}
+
+test "filling blanks can make a contradiction without asking, and one Undo takes it all back" {
+  tab = start_sheet("", "", 2)
+  for name in ["H0", "H1"] { enter(tab, name, "1") }
+  tab.click("Fill blanks with 0")
+  expect tab.count(css("dialog[open]")) == 0 and tab.value("E2(0,0)") == ""
+  expect tab.texts(css(".culprit-chip .sr-only")) == ["E2(0,1) = 0", "E2(1,0) = 0", "H1 = 1"]
+  expect tab.is_disabled("Fill blanks with 0")
+  tab.click("Undo")
+  expect saved_sheet(tab)
+    == sheet_of(Shape { columns: 5, rows: 4 }, [(total(0), "1"), (total(1), "1")])
+}
+
+test "a grid of 12 columns and one row can't grow wider or shorter, and has no arrow" {
+  tab = start_sheet("1 0 0 0 0 0 0 0 0 0 0 1", "1", 2)
+  expect tab.is_disabled("Add a column") and tab.is_disabled("Remove a row")
+  expect not tab.is_disabled("Remove a column") and not tab.is_disabled("Add a row")
+  expect shown(tab, "H11") == "1" and summary(tab) == ["No arrow has to act"]
+  expect degeneration_line(tab) == ["Degenerates at page 2"]
+  expect tab.has_text(css(".summary"), "Every rank is settled.")
 }
