@@ -81,6 +81,14 @@ test "replaced sheets are listed once each, newest first, until she agrees to fo
   expect not tab.is_visible("Replaced sheets") and tab.value("H0") == "1"
 }
 
+test "the keyboard stays in the toolbar when forgetting takes the menu away"
+    with TabRow = StillTabRow {} {
+  tab = start_sheet("1 1", "1 1", 2)
+  choose_example(tab, :hopf)
+  for control in ["Replaced sheets", "Forget them…", "Forget"] { tab.click(control) }
+  expect tab.is_focused(css(".toolbar"))
+}
+
 test "a saved sheet isn't replaced until there's room to list it" {
   set_time_limit(120s)
   tab = start_sheet("1 0 1 0 1", "1 1", 2, totals: "1 0 0 0 0 1")
@@ -174,4 +182,14 @@ test "however little room is left, replacing her sheet either stores it or chang
   expect tab.is_visible("Replaced sheets") == not listed.is_empty()
   tab.click("Undo")
   expect saved_sheet(tab) == mine and tab.is_disabled("Undo")
+}
+
+test "a sheet that's listed already needs no room to be replaced again" {
+  set_time_limit(120s)
+  mine = titled("Thesis")
+  tab = open_sheet(mine)
+  tab.store(:local, "replaced sheets", json.encode([mine]))
+  leave_room(tab, 0)
+  submit_new_sheet(tab, "", "", 2)
+  expect tab.value("Title") == "" and stored_list(tab) == [mine]
 }

@@ -5,6 +5,7 @@ import ../page_helpers {
   StillTabRow, degeneration_line, enter, fields_on, open_example, open_sheet, press_all,
   saved_sheet, shown, start_sheet, summary, text_in, with_text,
 }
+import ../rules/examples { Example }
 import ../rules/helpers { dimension, rank, sheet_of, total }
 import ../rules/range { Range }
 import ../rules/shape { Quantity, Shape }
@@ -115,6 +116,34 @@ test "closing a tab that only has a field picked leaves another tab's entry ther
   enter(busy, name, "12")
   idle.close()
   expect busy.value(name) == "12"
+}
+
+test "typing goes with its field, if another tab takes that away" {
+  tab = open_example(:hopf)
+  tab.type("E2(2,1)", "7")
+  other = open_tab("/")
+  other.click("Remove a column")
+  expect tab.is_visible("2 columns")
+  other.click("Undo")
+  expect tab.value("E2(2,1)") == "1"
+  tab.reload()
+  expect saved_sheet(tab) == Example.hopf.sheet()
+}
+
+test "in the title, Enter keeps the text and leaves the caret, and an arrow key keeps nothing" {
+  set_time_limit(120s)
+  tab = start_sheet("", "", 2)
+  tab.click("Title")
+  press_all(tab, "a {each("enter", "shift+enter")} b right")
+  expect tab.value("Title") == "ab" and tab.is_focused("Title") and saved_sheet(tab).title == "a"
+}
+
+test "with nowhere to go, an arrow key selects a field's text only if it ends an entry" {
+  set_time_limit(120s)
+  tab = open_example(:hopf)
+  tab.click("H3")
+  press_all(tab, "5 down 6 enter end down 7 enter")
+  expect tab.value("H3") == "67"
 }
 
 test "a field's old value is kept when it's typed back after an arrow key with nowhere to go" {

@@ -34,6 +34,8 @@ test "New sheet says why it refuses a list" {
   (base, totals, advice) = each(
     ("2 ?", "", "Unless both begin with 1, they can't have ?"),
     ("1 1", "1 2 1 0", "Give at most 3 totals, one for each diagonal."),
+    ("2 ?", "1 2 1 0", "Unless both begin with 1, they can't have ?"),
+    ("2 ?", "1,,1", "A list has an empty place before a comma."),
   )
   tab.type("Base", base)
   tab.type("Fibre", "1 1")
