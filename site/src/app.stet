@@ -4,12 +4,11 @@ import widgets/toasts
 import ./desk
 import ./views/board { Board }
 import ./views/findings { Findings }
-import ./views/kept_input { watch_presses }
 import ./views/stack { Stack }
 import ./views/tab_row { MeasuredTabRow, TabRow }
 import ./views/toolbar { SheetBar, Toolbar }
 import ./views/totals { Totals }
-import ./views/undo_keys { step, take_undo_key }
+import ./views/undo_keys { take_undo_key }
 import ./wording
 
 with TabRow = MeasuredTabRow {}
@@ -29,11 +28,8 @@ fn keep_typing() {
 view Page() {
   <div
     class="app"
-    on.mount={
-      keep_typing_on_exit()
-      watch_presses()
-    }
-    on.keydown={step(take_undo_key(event) else return)}
+    on.mount={keep_typing_on_exit()}
+    on.keydown={desk.step(take_undo_key(event) else return)}
   >
     <header class="masthead">
       <h1>"Spectral Sequence " <em>"Scratch Grid"</em></h1>

@@ -135,14 +135,17 @@ pub fn open(next: Sheet) -> ignorable Bool {
 
 pub fn forget_replaced() { @saved_replaced.set([]) }
 
-pub fn step_back() {
-  var next = copy @sheet
-  if @history.undo(edit next) { @saved.set(next) }
-}
+pub type Direction = back | forward
 
-pub fn step_forward() {
+// Does what Undo or Redo does.
+pub fn step(direction: Direction) {
   var next = copy @sheet
-  if @history.redo(edit next) { @saved.set(next) }
+  has_moved = match direction {
+    :back => @history.undo(edit next)
+    :forward => @history.redo(edit next)
+  }
+
+  if has_moved { @saved.set(next) }
 }
 
 pub fn erase(quantity: Quantity) {

@@ -1,28 +1,7 @@
 // A box for text that belongs to the sheet. What's typed is kept at Enter, or when the box is left.
-import browser
-import ./undo_keys { step, take_undo_key }
-
-// Whether a button or a switch is being held down.
-var is_pressing = false
-
-fn begin_press(event: MouseEvent) {
-  control = event.target?.as<Element>()?.closest("button, label")
-  @is_pressing = event.button == 0 and control is not none
-}
-
-// A finger moves the focus after its pointer events, between two mouse events. A button that's off
-// only has the pointer events.
-pub fn watch_presses() {
-  window.on_pointerdown(event => begin_press(event))
-  window.on_mousedown(event => begin_press(event))
-  window.on_pointerup(_ => @is_pressing = false)
-  window.on_mouseup(_ => @is_pressing = false)
-  window.on_pointercancel(_ => @is_pressing = false)
-
-  // The page may never hear the end of a press that opens one of the browser's own menus.
-  window.on_contextmenu(_ => @is_pressing = false)
-  window.on_keydown(_ => @is_pressing = false)
-}
+import ../desk
+import ./presses
+import ./undo_keys { take_undo_key }
 
 // `on.restore` is sent when an undo key may have put other text in the box.
 pub view KeptInput(kept: Str, on.keep: Text, on.restore, ...input) {
@@ -39,14 +18,14 @@ pub view KeptInput(kept: Str, on.keep: Text, on.restore, ...input) {
   action leave() {
     skip if running
 
-    if @is_pressing { await until not @is_pressing }
+    if presses.is_pressing { await until not presses.is_pressing }
     keep()
   }
 
   fn hear_undo_key(key: KeyEvent) {
     direction = take_undo_key(key) else return
     if @typing is none {
-      step(direction)
+      desk.step(direction)
     } else if direction == :back {
       @typing = none
     } else {

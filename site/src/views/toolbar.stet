@@ -14,12 +14,13 @@ import ./replaced_sheets { ReplacedSheets }
 pub view Toolbar() {
   var is_starting = false
 
+  // Forgetting the replaced sheets removes their menu. The tabindex then keeps the focus here.
   <div class="toolbar" tabindex="-1">
     <button
       class="ghost icon"
       aria-label="Undo"
       disabled={not desk.history.can_undo()}
-      on.click={desk.step_back()}
+      on.click={desk.step(:back)}
     >
       <Icon name={icons.undo_2}/>
     </button>
@@ -27,7 +28,7 @@ pub view Toolbar() {
       class="ghost icon"
       aria-label="Redo"
       disabled={not desk.history.can_redo()}
-      on.click={desk.step_forward()}
+      on.click={desk.step(:forward)}
     >
       <Icon name={icons.redo_2}/>
     </button>

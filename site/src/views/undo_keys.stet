@@ -1,8 +1,6 @@
 // The keys for Undo and Redo.
 import widgets/shortcuts
-import ../desk
-
-pub type Direction = back | forward
+import ../desk { Direction }
 
 // Takes such a key from the browser, whose own undo would mix text from different sheets.
 pub fn take_undo_key(key: KeyEvent) -> Direction? {
@@ -15,11 +13,4 @@ pub fn take_undo_key(key: KeyEvent) -> Direction? {
   key.prevent_default()
   key.stop_propagation()
   direction
-}
-
-pub fn step(direction: Direction) {
-  match direction {
-    :back => desk.step_back()
-    :forward => desk.step_forward()
-  }
 }
