@@ -1,4 +1,3 @@
-import browser
 import widgets/tabs
 import widgets/toasts
 import ./desk
@@ -8,29 +7,13 @@ import ./views/stack { Stack }
 import ./views/tab_row { MeasuredTabRow, TabRow }
 import ./views/toolbar { SheetBar, Toolbar }
 import ./views/totals { Totals }
-import ./views/undo_keys { take_undo_key }
+import ./views/undo_keys { hear_undo_key }
 import ./wording
 
 with TabRow = MeasuredTabRow {}
 
-// A field is kept when it's left, but closing or hiding the page doesn't count as leaving it.
-fn keep_typing_on_exit() {
-  window.on_pagehide(_ => keep_typing())
-  document.on_visibilitychange(_ => if document.hidden { keep_typing() })
-}
-
-fn keep_typing() {
-  if document.active_element?.as<HTMLInputElement>() is some(field) {
-    Window.report_change(field.id)
-  }
-}
-
 view Page() {
-  <div
-    class="app"
-    on.mount={keep_typing_on_exit()}
-    on.keydown={desk.step(take_undo_key(event) else return)}
-  >
+  <div class="app" on.keydown={hear_undo_key(event)}>
     <header class="masthead">
       <h1>"Spectral Sequence " <em>"Scratch Grid"</em></h1>
       <Toolbar/>

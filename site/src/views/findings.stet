@@ -4,7 +4,7 @@ import ../rules/chain { explain, explain_clash }
 import ../rules/range { Range }
 import ../rules/shape { Quantity }
 import ../wording
-import ./field { focus_selected }
+import ./focus { focus_selected }
 import ./steps { Chip, Statement, Steps }
 
 live verdict = desk.outcome.verdict

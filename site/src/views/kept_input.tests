@@ -120,12 +120,12 @@ test "closing a tab that only has a field picked leaves another tab's entry ther
 
 test "typing goes with its field, if another tab takes that away" {
   tab = open_example(:hopf)
-  tab.type("E2(2,1)", "7")
+  (name, kept) = each(("E2(2,1)", "1"), ("d2(0,1)", ""), ("H3", "1"))
+  tab.type(name, "7")
   other = open_tab("/")
   other.click("Remove a column")
-  expect tab.is_visible("2 columns")
   other.click("Undo")
-  expect tab.value("E2(2,1)") == "1"
+  expect tab.value(name) == kept
   tab.reload()
   expect saved_sheet(tab) == Example.hopf.sheet()
 }

@@ -62,12 +62,12 @@ pub view SheetBar() {
 
   <div class="sheet-bar">
     <KeptInput
+      place={:title}
       id="title"
       class="title"
       aria-label="Title"
       placeholder="Untitled sheet"
       kept={desk.sheet.title}
-      on.keep={desk.change_to(Sheet { ..desk.sheet, title: value })}
     />
     <button
       class="small"
