@@ -1,6 +1,7 @@
 import widgets/tabs
 import widgets/toasts
 import ./desk
+import ./replacing
 import ./views/board { Board }
 import ./views/findings { Findings }
 import ./views/stack { Stack }
@@ -23,7 +24,7 @@ view Page() {
         "Your saved sheet couldn't be read, so this is an example."
       </p>
     }
-    if desk.are_replaced_unreadable {
+    if replacing.is_list_unreadable {
       <p class="alert warning" role="alert">"Your replaced sheets couldn't be read."</p>
     }
     <main>

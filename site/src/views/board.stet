@@ -1,6 +1,8 @@
 // One page of the spectral sequence. Its fields lie over a drawing of its axes and arrows.
 import ../desk
 import ../rules/shape { Cell }
+import ../viewing
+import ./arrows { arrows_on }
 import ./field { Field, room_for, standing }
 
 // These are in the drawing's own units. A cell's box is smaller than its step, to leave a gap.
@@ -21,14 +23,14 @@ const tall_rows = 7
 type Point { x: F64, y: F64 }
 
 live is_tall = desk.shape.rows >= tall_rows
-live room = column_room(desk.page)
+live room = column_room(viewing.page)
 live stretch = if @is_tall { @room / narrowest_column } else { 1.0 }
 live step_x = least_step_x * @stretch
 live margin = axis_room + (if desk.sheet.is_fibration { label_room } else { 0.0 })
-live is_product_page = desk.sheet.is_fibration and desk.page == desk.shape.first_page
+live is_product_page = desk.sheet.is_fibration and viewing.page == desk.shape.first_page
 
 // The drawing goes on past an open edge, far enough to have the middle of each arrow that crosses.
-live reach = if desk.page == desk.shape.last_page() { 1 } else { max(desk.page, 1) }
+live reach = if viewing.page == desk.shape.last_page() { 1 } else { max(viewing.page, 1) }
 live right_band = if desk.shape.is_right_open { @step_x * (F64(@reach) / 2.0 + 0.25) } else { 0.0 }
 live top_band = if desk.shape.is_top_open { step_y * F64(max(@reach - 1, 1)) / 2.0 } else { 0.0 }
 
@@ -70,19 +72,19 @@ fn drawn_span(cell: Cell) -> (F64, F64) {
 fn column_room(page: Int) -> F64 {
   var for_cell = 0.0, for_rank = 0.0
   for cell in desk.shape.cells(page) { for_cell = max(for_cell, room_for(:dimension(cell))) }
-  for cell in desk.arrows_on(page) { for_rank = max(for_rank, room_for(:rank(cell))) }
+  for cell in arrows_on(page) { for_rank = max(for_rank, room_for(:rank(cell))) }
   max(narrowest_column, if page % 2 == 1 { for_cell + for_rank } else { max(for_cell, for_rank) })
 }
 
-live lit_diagonal: Int? = match desk.selected {
+live lit_diagonal: Int? = match viewing.picked {
   some(:total(n)) => n
   some(:dimension(cell)) => cell.p + cell.q
   else => none
 }
 
 pub view Board() {
-  live cells = desk.shape.cells(desk.page)
-  live arrows = desk.arrows_on(desk.page)
+  live cells = desk.shape.cells(viewing.page)
+  live arrows = arrows_on(viewing.page)
 
   <div class="board-scroller" tabindex="0" role="group" aria-label="Grid">
     <div

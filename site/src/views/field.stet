@@ -2,6 +2,7 @@
 import ../desk
 import ../rules/range { Range }
 import ../rules/shape { Quantity }
+import ../viewing
 import ../wording
 import ./focus
 import ./kept_input { KeptInput }
@@ -25,7 +26,7 @@ pub fn room_for(quantity: Quantity) -> F64 { max(2.1, 0.125 + 0.5 * F64(longest_
 pub view Field(quantity: Quantity) {
   live typed = typed_text(quantity)
   live range = desk.solution.range(quantity)
-  live is_picked = desk.selected == quantity
+  live is_picked = viewing.picked == quantity
   live is_narrowed = desk.sheet.entries.get(quantity) is some(entry) and entry != @range
 
   <div class="slot">
@@ -44,7 +45,7 @@ pub view Field(quantity: Quantity) {
       placeholder={@range.text()}
       kept={@typed}
       on.focus={
-        desk.pick(quantity)
+        viewing.pick(quantity)
         focus.select_text()
       }
     />

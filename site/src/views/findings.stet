@@ -3,8 +3,9 @@ import ../desk
 import ../rules/chain { explain, explain_clash }
 import ../rules/range { Range }
 import ../rules/shape { Quantity }
+import ../viewing
 import ../wording
-import ./focus { focus_selected }
+import ./focus { focus_picked }
 import ./steps { Chip, Statement, Steps }
 
 live verdict = desk.outcome.verdict
@@ -16,13 +17,13 @@ pub view Findings() {
     class="findings"
     aria-label="Findings"
     tabindex="-1"
-    on.keydown.escape={focus_selected()}
+    on.keydown.escape={focus_picked()}
   >
     if @verdict is :contradiction {
       <Contradiction/>
     } else {
       <Summary/>
-      if desk.selected is some(quantity) {
+      if viewing.picked is some(quantity) {
         <Why quantity={quantity}/>
       } else if @verdict is :these_must_act(ranks) and ranks.first() is some(quantity) {
         <Why quantity={quantity}/>
@@ -83,7 +84,7 @@ view Summary() {
 view Degeneration(pages: Range) {
   <p class="degeneration">
     if pages.only() is some(page) {
-      <button class="link" on.click={desk.turn_to(page)}>"Degenerates at page {page}"</button>
+      <button class="link" on.click={viewing.open_page(page)}>"Degenerates at page {page}"</button>
     } else if pages.high is some(latest) {
       "Degenerates somewhere from page {pages.low} to page {latest}"
     } else {

@@ -2,6 +2,8 @@
 import browser
 import ../desk
 import ../rules/shape { Cell, Quantity }
+import ../viewing
+import ./arrows { arrows_on }
 
 pub fn field_id(quantity: Quantity) -> HtmlName {
   (kind, page, p, q) = quantity.order()
@@ -32,8 +34,8 @@ fn shifted(quantity: Quantity, right: Int, up: Int) -> Quantity {
 
 pub fn is_drawn(quantity: Quantity) -> Bool {
   match quantity {
-    :dimension(cell) => cell.page == desk.page and desk.shape.has_cell(cell)
-    :rank(cell) => desk.arrows_on(desk.page).has(cell)
+    :dimension(cell) => cell.page == viewing.page and desk.shape.has_cell(cell)
+    :rank(cell) => arrows_on(viewing.page).has(cell)
     else => desk.shape.has(quantity)
   }
 }
@@ -44,11 +46,11 @@ pub fn neighbour(quantity: Quantity, right: Int, up: Int) -> Quantity? {
   if is_drawn(next) and next != quantity { next } else { none }
 }
 
-pub fn focus_selected() {
-  quantity = desk.selected else return
+pub fn focus_picked() {
+  quantity = viewing.picked else return
 
-  // This turns back to its page, if another has been opened since.
-  desk.select(quantity)
+  // Another page may have been opened since it was picked.
+  viewing.pick_and_open_page(quantity)
   Window.focus(field_id(quantity))
 }
 

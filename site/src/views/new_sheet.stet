@@ -1,6 +1,6 @@
 // The dialog that starts a sheet, either blank or from a fibration.
 import widgets/dialog
-import ../desk
+import ../replacing
 import ../rules/shape { FirstPage, Shape, max_side }
 import ../rules/sheet { Sheet }
 import ../rules/starting { from_base_and_fibre, has_empty_place, with_totals }
@@ -22,7 +22,7 @@ pub view NewSheet(on.close) {
   live sheet: Sheet? = if @grid is some(grid) { with_totals(grid, @totals) } else { none }
 
   fn start() {
-    if desk.open(@sheet else return) { on.close() }
+    if replacing.replace_with(@sheet else return) { on.close() }
   }
 
   <dialog.Dialog aria-label="Start a sheet" on.close={on.close()}>

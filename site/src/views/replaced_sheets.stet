@@ -1,7 +1,7 @@
 // The menu that brings back a sheet that was replaced.
 import widgets/dialog
 import widgets/menus
-import ../desk
+import ../replacing
 import ../rules/sheet { Sheet }
 
 fn title_of(sheet: Sheet) -> Text {
@@ -21,16 +21,16 @@ action ask_to_forget() {
     accept: "Forget",
     is_destructive: true,
   ) {
-    desk.forget_replaced()
+    replacing.forget_replaced()
   }
 }
 
 pub view ReplacedSheets() {
-  if not desk.replaced.is_empty() {
+  if not replacing.replaced.is_empty() {
     <menus.Menu class="ghost">
       view label() { "Replaced sheets" }
-      for at, sheet in desk.replaced key at {
-        <menus.MenuItem aria-label={title_of(sheet)} on.click={desk.open(sheet)}>
+      for at, sheet in replacing.replaced key at {
+        <menus.MenuItem aria-label={title_of(sheet)} on.click={replacing.replace_with(sheet)}>
           <span class="listed-sheet">
             {title_of(sheet)}<small class="muted">{size_of(sheet)}</small>
           </span>

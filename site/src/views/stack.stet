@@ -1,29 +1,23 @@
 // The stack of pages, as tabs that each show a miniature of their page.
 import widgets/tabs
 import ../desk
+import ../viewing
 import ../wording
+import ./arrows { arrows_on, is_empty }
 import ./field { standing }
-import ./tab_row { TabRow }
 
 pub view Stack() {
   live first = desk.shape.first_page
   live pages = List.filled_by(desk.shape.last_page() - @first + 1, turned => Int(@first + turned))
   live degenerate_page = desk.outcome.degenerates_at?.only()
 
-  task follow_open_page {
-    restart on desk.page, desk.times_opened
-
-    await next_draw()
-    TabRow.show_open_tab()
-  }
-
   <tabs.Tabs
     id="pages"
     class="pages"
     aria-label="Pages"
     items={@pages}
-    selected={desk.page}
-    on.select={desk.turn_to(value)}
+    selected={viewing.page}
+    on.select={viewing.open_page(value)}
   >
     view label(page) {
       <span class="math page-name">
@@ -45,7 +39,7 @@ view Miniature(page: Int) {
     viewBox="-0.5 -0.5 {desk.shape.columns} {desk.shape.rows}"
     aria-hidden="true"
   >
-    for from in desk.arrows_on(page) key (from.p, from.q) {
+    for from in arrows_on(page) key (from.p, from.q) {
       to = from.target()
       <path
         class="{standing(desk.solution.range(:rank(from))).name}"
@@ -57,7 +51,7 @@ view Miniature(page: Int) {
         class="{standing(desk.solution.range(:dimension(cell))).name}"
         cx="{cell.p}"
         cy="{@top - cell.q}"
-        r="{if desk.is_empty(cell) { 0.07 } else { 0.24 }}"
+        r="{if is_empty(cell) { 0.07 } else { 0.24 }}"
       />
     }
   </svg>

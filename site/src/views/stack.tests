@@ -3,6 +3,7 @@ import test_tabs { css, open_tab }
 import ../page_helpers { StillTabRow, enter, lit_tab, open_example, open_sheet, start_sheet }
 import ../rules/shape { Shape }
 import ../rules/sheet { Sheet }
+import ./tab_row { TabRow }
 
 with test_tabs, TabRow = StillTabRow {}
 

@@ -3,6 +3,7 @@ import ../desk
 import ../rules/chain { Chain, Link, Term }
 import ../rules/range { Range }
 import ../rules/shape { Quantity }
+import ../viewing
 import ../wording
 
 // A sum with more terms than this has its zeros counted, and not written out.
@@ -41,7 +42,11 @@ pub view Statement(quantity: Quantity, range: Range) {
 
 // A statement that goes to its place on the sheet when it's pressed.
 pub view Chip(quantity: Quantity, range: Range) {
-  <button class="chip" aria-label={statement(quantity, range)} on.click={desk.select(quantity)}>
+  <button
+    class="chip"
+    aria-label={statement(quantity, range)}
+    on.click={viewing.pick_and_open_page(quantity)}
+  >
     <Statement quantity={quantity} range={range}/>
   </button>
 }

@@ -3,6 +3,7 @@ import icons { Icon }
 import widgets/menus
 import widgets/toasts
 import ../desk
+import ../replacing
 import ../rules/editing { blanks, resized, with_zeros }
 import ../rules/examples { Example }
 import ../rules/shape { Shape, Side, max_side }
@@ -36,7 +37,10 @@ pub view Toolbar() {
     <menus.Menu class="ghost">
       view label() { "Examples" }
       for example in Example.all {
-        <menus.MenuItem aria-label={example.title} on.click={desk.open(example.sheet())}>
+        <menus.MenuItem
+          aria-label={example.title}
+          on.click={replacing.replace_with(example.sheet())}
+        >
           <span class="listed-sheet">
             {example.title}<small class="muted">{example.lesson}</small>
           </span>

@@ -1,6 +1,7 @@
 // The diagonals of the open page, above the totals that survive on them.
 import ../desk
 import ../rules/sums { alternating_sum, diagonal_sums, final_totals }
+import ../viewing
 import ../wording
 import ./field { Field }
 
@@ -9,7 +10,7 @@ fn figure(number: Int?) -> Text {
 }
 
 pub view Totals() {
-  live sums = diagonal_sums(desk.solution, desk.page)
+  live sums = diagonal_sums(desk.solution, viewing.page)
   live is_closed = not desk.shape.has_open_edge()
 
   <div class="totals" tabindex="0" role="group" aria-label="Totals">
@@ -23,9 +24,9 @@ pub view Totals() {
       </thead>
       <tbody>
         <tr class="on-page">
-          <th scope="row">"On page {wording.page_name(desk.shape, desk.page)}"</th>
+          <th scope="row">"On page {wording.page_name(desk.shape, viewing.page)}"</th>
           for n, sum in @sums key n {
-            if desk.shape.crosses_edge(n) and desk.page != desk.shape.last_page() {
+            if desk.shape.crosses_edge(n) and viewing.page != desk.shape.last_page() {
               <td class="sum muted" title="No sum, since it crosses an open edge">"—"</td>
             } else {
               <td class="sum">{figure(sum)}</td>
