@@ -1,27 +1,7 @@
 // Sheets to start from.
-import ./range { Count, Range }
-import ./shape { Cell, FirstPage, Shape }
+import ./shape { FirstPage }
 import ./sheet { Sheet }
-import ./starting { from_base_and_fibre, with_totals }
-
-// A sheet whose first page has across[p] × up[q] in each cell, as a fibration's has for the Betti
-// numbers of its base and its fibre. Diagonals past the end of `totals` are left unknown.
-pub fn product(
-  title: Str,
-  across: [Count],
-  up: [Count],
-  totals: [Count],
-  first_page: FirstPage = 2,
-) -> Sheet {
-  var sheet = Sheet { title, shape: Shape { columns: across.size, rows: up.size, first_page } }
-  for cell in sheet.shape.cells(first_page) {
-    sheet.entries[:dimension(cell)] = Range.exactly(across[cell.p] * up[cell.q])
-  }
-
-  for n, total in totals { sheet.entries[:total(n)] = Range.exactly(total) }
-
-  sheet
-}
+import ./starting { fibration, multiplied_out, read_factor, with_totals, words_of }
 
 pub table Example  | title: Str                            | lesson: Str {
   two_hopfs        | "S¹×S³ → S³×S⁷ → S²×S⁴"               | "Arrows on several pages"
@@ -35,33 +15,65 @@ pub table Example  | title: Str                            | lesson: Str {
   impossible       | "Is there an S¹ → S⁵ → S²×S²?"        | "A contradiction"
 }
 
-pub fn Example.sheet(self) -> Sheet {
+// The lists are written as in New sheet. With Fibration off, each product that's known is typed.
+data Recipe {
+  base: Text,
+  fibre: Text,
+  totals: Text,
+  first_page: FirstPage = 2,
+  is_fibration: Bool = false,
+}
+
+fn Example.recipe(self) -> Recipe {
   match self {
-    :two_hopfs =>
-      product(@title, [1, 0, 1, 0, 1, 0, 1], [1, 1, 0, 1, 1], [1, 0, 0, 1, 0, 0, 0, 1, 0, 0, 1])
-    :hopf => product(@title, [1, 0, 1], [1, 1], [1, 0, 0, 1])
-    :flags => product(@title, [1, 0, 2, 0, 2, 0, 1], [1, 2, 1], [1, 0, 0, 1, 0, 1, 0, 0, 1])
-    :unknown_fibre =>
-      without_fibre(product(@title, [1, 0, 0, 0, 1], [1, 0, 0, 0], [1, 0, 0, 0, 0, 0, 0, 1]))
-    :loop_space => exercise(@title, "1 0 0 1", "1 ? ? ? ? ? ? ...", "1 0 0 0 0 0 0 0 0 0")
-    :projective_space => exercise(@title, "1 ? ? ? ? ? ? ...", "1 1", "1 0 0 0 0 0 0 0")
-    :circle_bundle => product(@title, [1, 2, 1], [1, 1], [])
-    :iwasawa => product(@title, [1, 3, 3, 1], [1, 2, 2, 1], [1, 4, 8, 10, 8, 4, 1], first_page: 1)
-    :impossible => product(@title, [1, 0, 2, 0, 1], [1, 1], [1, 0, 0, 0, 0, 1])
+    :two_hopfs => Recipe {
+      base: "1 0 1 0 1 0 1",
+      fibre: "1 1 0 1 1",
+      totals: "1 0 0 1 0 0 0 1 0 0 1",
+    }
+    :hopf => Recipe { base: "1 0 1", fibre: "1 1", totals: "1 0 0 1" }
+    :flags => Recipe { base: "1 0 2 0 2 0 1", fibre: "1 2 1", totals: "1 0 0 1 0 1 0 0 1" }
+    :unknown_fibre => Recipe { base: "1 0 0 0 1", fibre: "1 ? ? ?", totals: "1 0 0 0 0 0 0 1" }
+    :loop_space => Recipe {
+      base: "1 0 0 1",
+      fibre: "1 ? ? ? ? ? ? ...",
+      totals: "1 0 0 0 0 0 0 0 0 0",
+      is_fibration: true,
+    }
+    :projective_space => Recipe {
+      base: "1 ? ? ? ? ? ? ...",
+      fibre: "1 1",
+      totals: "1 0 0 0 0 0 0 0",
+      is_fibration: true,
+    }
+    :circle_bundle => Recipe { base: "1 2 1", fibre: "1 1", totals: "" }
+    :iwasawa => Recipe {
+      base: "1 3 3 1",
+      fibre: "1 2 2 1",
+      totals: "1 4 8 10 8 4 1",
+      first_page: 1,
+    }
+    :impossible => Recipe { base: "1 0 2 0 1", fibre: "1 1", totals: "1 0 0 0 0 1" }
   }
 }
 
-fn exercise(title: Str, base: Str, fibre: Str, totals: Str) -> Sheet {
-  grid = from_base_and_fibre(base, fibre, 2) else panic("an example's lists are refused")
-  with_totals(Sheet { ..grid, title }, totals) else panic("an example's totals are refused")
+pub fn Example.sheet(self) -> Sheet {
+  sheet = @recipe().sheet() catch _ { panic("an example's lists are refused") }
+  Sheet { ..sheet, title: @title }
 }
 
-// Forgets what's above the two cells of a sphere's cohomology.
-fn without_fibre(take sheet: Sheet) -> Sheet {
-  for q in 1..sheet.shape.rows {
-    for p in [0, sheet.shape.columns - 1] {
-      sheet.entries.swap_remove(:dimension(Cell { page: sheet.shape.first_page, p, q }))
-    }
+fn Recipe.sheet(self) -> Sheet {
+  (base, fibre) = (read_factor(words_of(@base)), read_factor(words_of(@fibre)))
+  totals = words_of(@totals)
+  if @is_fibration {
+    return with_totals(fibration(base, fibre, @first_page), totals)
+  }
+
+  // The last entries move into the gaps, and their order decides which reasons are found. So the
+  // unknown products go only once the totals are in, and from the bottom row up.
+  var sheet = with_totals(multiplied_out(base, fibre, @first_page), totals)
+  for cell in sheet.shape.first_cells().sorted_by(it => it.q) {
+    if sheet.entries[:dimension(cell)].is_open() { sheet.entries.swap_remove(:dimension(cell)) }
   }
 
   sheet

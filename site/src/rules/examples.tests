@@ -1,5 +1,6 @@
 // The order of a sheet's entries decides which reasons are found, so the examples keep theirs.
 import ../wording
+import ./shape { Shape }
 
 fn listed(sheet: Sheet) -> Text {
   sheet.entries.map((it, range) => "{wording.name(sheet.shape, it)}={range.text()}").join(" ")

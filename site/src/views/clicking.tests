@@ -4,7 +4,7 @@ import test_tabs { BrowserTab, becomes_true, css, open_blank_tab, wait }
 import ../page_helpers { lit_tab, saved_sheet, start_sheet }
 import ../rules/editing { resized }
 import ../rules/shape { Shape }
-import ../rules/starting { from_base_and_fibre, with_totals }
+import ../rules/starting { from_lists }
 
 with test_tabs
 
@@ -14,9 +14,8 @@ type Cause = warning_goes | contradiction_goes
 
 // Loads the page afresh, and leaves 1 typed in H1 but not yet kept.
 fn begin_entry(tab: BrowserTab, cause: Cause) {
-  grid = from_base_and_fibre("1 0 1", "1 1", 2) else panic("bad lists")
-  impossible = with_totals(grid, "1 0 1") else panic("bad totals")
-  with_blank = json.encode(resized(impossible, Shape { ..grid.shape, columns: 4 }))
+  impossible = from_lists("1 0 1", "1 1", "1 0 1", 2) catch _ { panic("bad lists") }
+  with_blank = json.encode(resized(impossible, Shape { ..impossible.shape, columns: 4 }))
   tab.store(:local, "sheet", if cause == :warning_goes { "damaged" } else { with_blank })
   tab.resize(1280, if cause == :warning_goes { 1100 } else { 800 })
   tab.visit("/")

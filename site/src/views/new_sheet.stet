@@ -1,10 +1,20 @@
 // The dialog that starts a sheet, either blank or from a fibration.
 import widgets/dialog
 import ../replacing
-import ../rules/shape { FirstPage, Shape, max_side }
+import ../rules/shape { FirstPage, max_side }
 import ../rules/sheet { Sheet }
-import ../rules/starting { from_base_and_fibre, has_empty_place, with_totals }
+import ../rules/starting { Refusal, from_lists }
 import ../rules/typing { max_entry }
+
+type Reading = accepted(Sheet) | refused(Refusal)
+
+fn advice(refusal: Refusal) -> Text {
+  match refusal {
+    :empty_place => "A list has an empty place before a comma. Fill it, as with 0 if there's nothing in that degree."
+    :base_or_fibre => "Give the base and the fibre 1 to {max_side} whole numbers each, up to {max_entry}. Unless both begin with 1, they can't have ?, a range or a product over {max_entry}."
+    :totals(most) => "Give at most {most.with_noun("total", "totals")}, one for each diagonal. Each is a whole number up to {max_entry}, a range or ?."
+  }
+}
 
 pub view NewSheet(on.close) {
   var first_page: FirstPage = 2
@@ -12,17 +22,14 @@ pub view NewSheet(on.close) {
   var fibre = ""
   var totals = ""
 
-  live is_blank = @base.is_blank() and @fibre.is_blank()
-  live grid: Sheet? = if @is_blank {
-    Sheet { shape: Shape { columns: 5, rows: 4, first_page: @first_page } }
-  } else {
-    from_base_and_fibre(@base, @fibre, @first_page)
+  live is_blank = [@base, @fibre, @totals].all(list => list.is_blank())
+  live reading = Reading.accepted(from_lists(@base, @fibre, @totals, @first_page)) catch refusal {
+    :refused(refusal)
   }
 
-  live sheet: Sheet? = if @grid is some(grid) { with_totals(grid, @totals) } else { none }
-
   fn start() {
-    if replacing.replace_with(@sheet else return) { on.close() }
+    :accepted(sheet) = @reading else return
+    if replacing.replace_with(sheet) { on.close() }
   }
 
   <dialog.Dialog aria-label="Start a sheet" on.close={on.close()}>
@@ -40,21 +47,11 @@ pub view NewSheet(on.close) {
           for page in 0..=2 { <option value="{page}">"Page {page}"</option> }
         </select>
       </label>
-      if @sheet is none {
-        <p class="warning" role="status">
-          if [@base, @fibre, @totals].any(list => has_empty_place(list)) {
-            "A list has an empty place before a comma. Fill it, as with 0 if there's nothing in that degree."
-          } else if @grid is some(grid) {
-            "Give at most {grid.shape.diagonal_count().with_noun("total", "totals")}, one for each diagonal. Each is a whole number up to {max_entry}, a range or ?."
-          } else {
-            "Give the base and the fibre 1 to {max_side} whole numbers each, up to {max_entry}. Unless both begin with 1, they can't have ?, a range or a product over {max_entry}."
-          }
-        </p>
-      }
+      if @reading is :refused(refusal) { <p class="warning" role="status">{advice(refusal)}</p> }
       <footer>
         <button type="button" on.click={on.close()}>"Cancel"</button>
-        <button class="primary" disabled={@sheet is none}>
-          if @is_blank and @totals.is_blank() { "Start blank" } else { "Start" }
+        <button class="primary" disabled={@reading is :refused(_)}>
+          if @is_blank { "Start blank" } else { "Start" }
         </button>
       </footer>
     </form>
