@@ -1,6 +1,7 @@
 // Finds which entries are to blame for a contradiction, and a proof that uses just those.
 import ./chain { explain_clash }
 import ./equation { Equation }
+import ./law { Law }
 import ./ledger { Ledger }
 import ./narrowing { simple_arguments, sweep }
 import ./network { Network }
@@ -12,33 +13,22 @@ import ./sheet { Sheet }
 pub fn find_clash(sheet: Sheet, granted: [Quantity], edit network: Network) -> Ledger? {
   claim if result is some(ledger) { ledger.clash is not none and ledger.sheet.is_part_of(sheet) }
 
-  for quantity, range in sheet.entries {
-    if network.hold(quantity, range) is some(bottleneck) {
-      suspects = sheet.keeping(granted + Equation(sheet.shape, bottleneck).terms())
-      return refute(sheet.keeping(granted + needed_to_clash(suspects, Set.of(granted))))
-    }
-  }
-
-  none
+  blocked = try network.hold_all(sheet.entries)
+  suspects = sheet.keeping(granted + Equation(sheet.shape, blocked.laws).terms())
+  refute(sheet.keeping(granted + needed_to_clash(suspects, granted)))
 }
 
 // Thins out entries that contradict each other, until they'd agree without any one of them. The
 // network holds all but one. If releasing another lets that one in, then both are needed.
-fn needed_to_clash(suspects: Sheet, granted: Set<Quantity>) -> List<Quantity> {
-  var network = Network(suspects.shape), held = List<Quantity>()
-  for quantity in granted {
-    if network.hold(quantity, suspects.entries[quantity]) is not none {
-      panic("the granted entries contradict each other")
-    }
-  }
+fn needed_to_clash(suspects: Sheet, granted: [Quantity]) -> List<Quantity> {
+  var network = Network(suspects.shape)
+  given = Map.of(granted, it => (it, suspects.entries[it]))
+  if network.hold_all(given) is not none { panic("the granted entries contradict each other") }
 
-  for quantity, range in suspects.entries {
-    if granted.has(quantity) { continue }
-    held.push(quantity)
-    if network.hold(quantity, range) is not none { break }
-  }
-
-  var left_out = held.pop() else panic("a contradiction needs an entry")
+  others = suspects.entries.filter((quantity, _) => not given.has(quantity))
+  blocked = network.hold_all(others) else panic("the suspects agree")
+  held = others.keys()[..blocked.at]
+  var left_out = copy others.key_at(blocked.at)
   var needed: List<Quantity> = [left_out]
   for quantity in held {
     network.release(quantity)
@@ -58,15 +48,19 @@ fn refute(culprits: Sheet) -> Ledger {
   sweep(edit by_steps, simple_arguments(culprits))
   if by_steps.clash is not none { return by_steps }
 
-  var at_once = Ledger(culprits), network = Network(culprits.shape)
-  for quantity, range in culprits.entries {
-    if network.hold(quantity, range) is some(laws) {
-      at_once.apply(Rule.adding(culprits.shape, laws))
-    }
-  }
+  var network = Network(culprits.shape)
+  blocked = network.hold_all(culprits.entries) else panic("the culprits agree")
+  refute_by(culprits, blocked.laws)
+}
 
-  if at_once.clash is none { panic("the bottleneck isn't a contradiction") }
-  at_once
+// Has proved arithmetic confirm that a bottleneck's laws can't hold on this sheet.
+pub fn refute_by(sheet: Sheet, laws: [Law]) -> Ledger {
+  claim identical(result.sheet, sheet) and result.clash is not none
+
+  var ledger = Ledger(sheet)
+  ledger.apply(Rule.adding(sheet.shape, laws))
+  if ledger.clash is none { panic("the bottleneck isn't a contradiction") }
+  ledger
 }
 
 // Goes through a contradiction's chain again, starting from just the entries that it cites.

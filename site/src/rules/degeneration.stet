@@ -1,9 +1,8 @@
 // The page at which a sequence degenerates. Like any other number, it's known as a range.
+import ./blame { refute_by }
 import ./editing { with_zeros }
-import ./ledger { Ledger }
 import ./network { Network }
 import ./range { Range }
-import ./rule { Rule }
 import ./sequence {
   Values, final_page, held, is_arrow, is_cell, is_out_of_sight, is_quiet_from, quiet_page_is_final,
   rank_out,
@@ -138,29 +137,21 @@ fn first_quiet_page(sheet: Sheet, soonest: Int, latest: Int) -> Int {
 
   if soonest == latest { return soonest }
   var network = Network(sheet.shape), stopped = List<Quantity>()
-  for quantity, range in sheet.entries {
-    if network.hold(quantity, range) is not none { panic("the ranges contradict each other") }
-  }
-
+  if network.hold_all(sheet.entries) is not none { panic("the ranges contradict each other") }
   for page in reverse soonest..latest {
     invariant are_arrows_from(sheet.shape, stopped, page)
 
-    for rank in sheet.shape.ranks_on(page) {
-      invariant are_arrows_from(sheet.shape, stopped, page)
-
-      stopped.push(rank)
-      laws = network.hold(rank, Range.exactly(0)) else continue
-      var ledger = Ledger(with_zeros(sheet, stopped))
-      ledger.apply(Rule.adding(sheet.shape, laws))
-      if ledger.clash is none { panic("the bottleneck isn't a contradiction") }
-      prove every values: Values {
-        if sheet.allows(values) and is_quiet_from(sheet.shape, values, page) {
-          ledger.sheet.allows(values)
-        }
+    ranks = sheet.shape.ranks_on(page)
+    stopped.extend(ranks)
+    blocked = network.hold_all(Map.of(ranks, it => (it, Range.exactly(0)))) else continue
+    ledger = refute_by(with_zeros(sheet, stopped), blocked.laws)
+    prove every values: Values {
+      if sheet.allows(values) and is_quiet_from(sheet.shape, values, page) {
+        ledger.sheet.allows(values)
       }
-
-      return page + 1
     }
+
+    return page + 1
   }
 
   soonest

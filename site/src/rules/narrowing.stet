@@ -49,22 +49,14 @@ pub fn go_back_and_forth(edit ledger: Ledger, edit network: Network) {
     sweep(edit ledger, products)
     if ledger.clash is not none or (round > 0 and ledger.steps.size == steps_before) { return }
 
-    bottleneck = hold_all(edit network, ledger, first_page)
+    blocked = network.hold_all(Map.of(first_page, it => (it, ledger.range(it))))
     sweep(edit ledger, sums)
-    if bottleneck is some(laws) { return ledger.apply(Rule.adding(shape, laws)) }
+    if blocked is some(it) { return ledger.apply(Rule.adding(shape, it.laws)) }
     tighten(edit ledger, edit network, first_page)
   }
 
   // The last round may have settled the page at numbers that don't multiply out.
   if ledger.is_exact() { sweep(edit ledger, products) }
-}
-
-fn hold_all(edit network: Network, ledger: Ledger, quantities: [Quantity]) -> List<Law>? {
-  for quantity in quantities {
-    if network.hold(quantity, ledger.range(quantity)) is some(laws) { return laws }
-  }
-
-  none
 }
 
 // An untyped dimension on a middle page follows from the rest, and says nothing new about them.

@@ -7,6 +7,7 @@ import ./law { Law, all_laws }
 import ./range { Range, max_count }
 import ./sequence { Values }
 import ./shape { Quantity, Shape }
+import ./sheet { Ranges }
 
 // The first page and the totals are in one law each, and their other ends all meet here.
 const hub = 0
@@ -51,6 +52,18 @@ pub fn Network.hold(edit self, quantity: Quantity, range: Range) -> List<Law>? {
   bottleneck = @push(pipe, goal)
   if bottleneck is none { @pipes.value_at(pipe).range = range }
   bottleneck
+}
+
+// The position of a range that can't be held, and the laws that stand in the way.
+pub data Blocked { at: Int, laws: List<Law> }
+
+// Holds each quantity to its range in turn, and stops at the first that's blocked.
+pub fn Network.hold_all(edit self, ranges: Ranges) -> Blocked? {
+  for at in 0..ranges.size {
+    if @hold(ranges.key_at(at), ranges.value_at(at)) is some(laws) { return Blocked { at, laws } }
+  }
+
+  none
 }
 
 pub fn Network.release(edit self, quantity: Quantity) { @pipes[quantity].range = Range {} }
