@@ -124,14 +124,15 @@ pub fn explain_clash(ledger: Ledger) -> Chain {
   )
 }
 
-// Finds where one end of a range came from, as it stood before a step. An open end needs no reason.
+// Finds where one end of a range came from, as it stood before a step. It's none if that end
+// limits nothing.
 fn premise_for(ledger: Ledger, quantity: Quantity, end: End, before: Int) -> Premise? {
   claim if result is some(premise) { premise.quantity == quantity and premise.is_founded(ledger) }
 
   for at, step in reverse ledger.steps[..before] {
     if step.target != quantity { continue }
     bound = end.of(step.after())
-    if bound.is_open() { return none }
+    if bound.is_unknown() { return none }
 
     // A step that settles a value by itself is a better reason than two that each give half.
     if bound != end.of(step.before) or step.found.only() is not none {
@@ -140,7 +141,7 @@ fn premise_for(ledger: Ledger, quantity: Quantity, end: End, before: Int) -> Pre
   }
 
   typed = try ledger.sheet.entries.get(quantity)
-  if end.of(typed).is_open() { none } else { Premise { quantity, end, origin: :typed } }
+  if end.of(typed).is_unknown() { none } else { Premise { quantity, end, origin: :typed } }
 }
 
 // An equation is always weighed with one side at its least, and the other at its most.
@@ -180,7 +181,7 @@ fn drafts_behind(ledger: Ledger, goals: [Premise]) -> List<Draft> {
     is_on_left = step.rule.sides().left.has(step.target)
     var range = Range {}, premises = List<Premise>()
     for end in End.all {
-      if end.of(step.found).is_open() or not (asked.has(end) or step.found.only() is not none) {
+      if end.of(step.found).is_unknown() or not (asked.has(end) or step.found.only() is not none) {
         continue
       }
 

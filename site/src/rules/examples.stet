@@ -73,7 +73,7 @@ fn Recipe.sheet(self) -> Sheet {
   // unknown products go only once the totals are in, and from the bottom row up.
   var sheet = with_totals(multiplied_out(base, fibre, @first_page), totals)
   for cell in sheet.shape.first_cells().sorted_by(it => it.q) {
-    if sheet.entries[:dimension(cell)].is_open() { sheet.entries.swap_remove(:dimension(cell)) }
+    if sheet.entries[:dimension(cell)].is_unknown() { sheet.entries.swap_remove(:dimension(cell)) }
   }
 
   sheet

@@ -1,5 +1,5 @@
 // The rules of a spectral sequence, each written as two sums that have to be equal.
-import ./sequence { Values, diagonal_sum, is_sequence, turns_rightly, value }
+import ./sequence { Values, is_sequence, turns_rightly, value }
 import ./shape { Cell, Quantity, Shape }
 
 // `turn` takes one cell to the next page, and `diagonal` adds up a diagonal of the last page.
@@ -56,17 +56,7 @@ fn diagonal_sides(shape: Shape, n: Int) -> Sides {
   require 0 <= n < shape.diagonal_count()
   claim result.always_balance(shape)
 
-  page = shape.last_page()
-  var left = List<Quantity>()
-  for p in 0..shape.columns {
-    invariant every values: Values {
-      sum_of(values, left) == diagonal_sum(shape, values, page, n, p)
-    }
-
-    cell = Cell { page, p, q: n - p }
-    if shape.has_cell(cell) { left.push(:dimension(cell)) }
-  }
-
+  var left = shape.diagonal(shape.last_page(), n).map(cell => Quantity.dimension(cell))
   if shape.crosses_edge(n) { left.push(:beyond(n)) }
   Sides { left, right: [:total(n)] }
 }

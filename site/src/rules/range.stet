@@ -34,7 +34,7 @@ pub fn Range.only(self) -> Count? {
 
 pub fn Range.is_zero(self) -> Bool { @high == 0 }
 
-pub fn Range.is_open(self) -> Bool { self == Range {} }
+pub fn Range.is_unknown(self) -> Bool { self == Range {} }
 
 pub fn Range.within(self, other: Range) -> Range {
   claim every number: Int { result.has(number) == (@has(number) and other.has(number)) }

@@ -140,7 +140,7 @@ view Why(quantity: Quantity) {
       {description(quantity)}
       {note_on(quantity)}
       if @typed is some(text) { " You typed {text}." }
-      if @range.is_open() { " Nothing limits it yet." }
+      if @range.is_unknown() { " Nothing limits it yet." }
     </p>
     if not @chain.links.is_empty() {
       <Steps chain={@chain}/>

@@ -84,7 +84,7 @@ view Joined(terms: [Term], sign: Str, sought: Quantity?) {
     if at > 0 { <span class="math">{sign}</span> }
     <span class="term" class.sought={sought == term.quantity}>
       <span class="math"><Symbol quantity={term.quantity}/></span>
-      if not term.range.is_open() {
+      if not term.range.is_unknown() {
         <small>"{wording.relation(term.range)}, {origin(term)}"</small>
       }
     </span>

@@ -63,7 +63,7 @@ fn expect_drawn(tab: BrowserTab, shape: Shape, chain: Chain) {
     tab.texts(css(".equation > small")).sum(text => text.cut(' ').0.to_int() else panic("no count"))
   expect tab.count(css(".term")) + counted == terms.size
   expect tab.texts(css(".term small")).filter(text => not text.starts_with("= 0,"))
-    == terms.filter(it => not (it.range.is_open() or it.range.is_zero())).map(term => {
+    == terms.filter(it => not (it.range.is_unknown() or it.range.is_zero())).map(term => {
       origins = term.links.map(number => ", step {number}").join("")
       "{wording.relation(term.range)}{origins}{if term.is_typed { ", typed" } else { "" }}"
     })
