@@ -5,8 +5,8 @@ import ./page_helpers {
   StillTabRow, choose_example, enter, open_example, open_sheet, saved_sheet, shown, start_sheet,
   submit_new_sheet,
 }
+import ./rules/drawing { tiny_vague_sheet }
 import ./rules/examples { Example }
-import ./rules/helpers { drawn_sheet }
 import ./rules/saving { read_sheets }
 import ./rules/shape { Shape }
 import ./rules/sheet { Sheet }
@@ -30,7 +30,7 @@ test "looking at an example in a second tab doesn't lose her sheet" with TabRow 
 test "a sheet of her own can be had back, whatever replaced it and whatever became of Undo"
     with TabRow = StillTabRow {} {
   set_time_limit(120s)
-  sheet = Sheet { ..drawn_sheet(1, 3), title: "Thesis" }
+  sheet = Sheet { ..tiny_vague_sheet(1, 3), title: "Thesis" }
   tab = open_sheet(sheet)
   if each("example", "new sheet") == "example" {
     choose_example(tab, :hopf)

@@ -1,4 +1,4 @@
-import ./rules/drawing { large_sheet, open_sheet_up_to, overstepped, small_sheet }
+import ./rules/drawing { large_closed_sheet, open_edged_sheet, overstepped, small_closed_sheet }
 import ./rules/equation { Equation }
 import ./rules/law { turns }
 import ./rules/shape { Cell }
@@ -79,9 +79,9 @@ test "each step's sentence accounts for every term of its equation" {
   var counted_together = 0
   for seed in 0..300 {
     sheet = match seed {
-      0..=7 => large_sheet(seed)
-      8..=199 => small_sheet(seed)
-      else => open_sheet_up_to(seed, 5)
+      0..=7 => large_closed_sheet(seed)
+      8..=199 => small_closed_sheet(seed)
+      else => open_edged_sheet(seed, 5)
     }
 
     for step in solve(sheet).ledger.steps {

@@ -1,7 +1,7 @@
 import random
 import ./drawing {
-  fibration_up_to, large_sheet, open_sheet_up_to, overstepped, runaway_fibration, scribbled,
-  small_sheet,
+  agreeing_fibration, large_closed_sheet, open_edged_sheet, overstepped, runaway_fibration,
+  scribbled, small_closed_sheet,
 }
 import ./examples { Example }
 import ./helpers { dimension, rank, sheet_of, total }
@@ -177,7 +177,7 @@ test "every chain adds up, and the entries that it cites are enough" {
 test "every chain holds on small sheets, for typed fields too" {
   set_time_limit(120s)
   seed = each(0..400)
-  sheet = small_sheet(seed)
+  sheet = small_closed_sheet(seed)
   expect_chains_hold(sheet, 1000)
   expect_chains_hold(scribbled(seed, sheet), 1000)
   expect_chains_hold(overstepped(seed, sheet) else return, 0)
@@ -186,7 +186,7 @@ test "every chain holds on small sheets, for typed fields too" {
 test "chains hold on large sheets, with and without contradictions" {
   set_time_limit(120s)
   seed = each(0..40)
-  sheet = large_sheet(seed)
+  sheet = large_closed_sheet(seed)
   expect_chains_hold(sheet, 60)
   expect_chains_hold(scribbled(seed, sheet), 60)
   expect_chains_hold(overstepped(seed, sheet) else return, 0)
@@ -195,7 +195,7 @@ test "chains hold on large sheets, with and without contradictions" {
 test "chains hold across open edges" {
   set_time_limit(120s)
   seed = each(0..200)
-  sheet = open_sheet_up_to(seed, if seed < 12 { 12 } else { 5 })
+  sheet = open_edged_sheet(seed, if seed < 12 { 12 } else { 5 })
   expect_chains_hold(sheet, 100)
   expect_chains_hold(overstepped(seed, sheet) else return, 0)
 }
@@ -203,7 +203,7 @@ test "chains hold across open edges" {
 test "chains hold on fibrations, and a contradiction names just the entries that it uses" {
   set_time_limit(120s)
   seed = each(0..400)
-  sheet = fibration_up_to(seed, if seed < 12 { 12 } else { 5 }, [1, 3, 90, 9999][seed % 4]).0
+  sheet = agreeing_fibration(seed, if seed < 12 { 12 } else { 5 }, [1, 3, 90, 9999][seed % 4]).0
   expect_chains_hold(sheet, 40)
   expect_chains_hold(scribbled(seed, sheet), 40)
   expect_chains_hold(overstepped(seed, sheet) else return, 0)

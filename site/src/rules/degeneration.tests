@@ -1,9 +1,9 @@
 import ./drawing {
-  fibration_up_to, large_sheet, open_sheet_up_to, runaway_fibration, scribbled, small_sheet,
+  agreeing_fibration, large_closed_sheet, open_edged_sheet, runaway_fibration, scribbled,
+  small_closed_sheet, tiny_vague_sheet,
 }
-import ./editing { resized }
 import ./examples { Example }
-import ./helpers { dimension, drawn_sheet, rank, sheet_of, total }
+import ./helpers { dimension, padded, rank, sheet_of, total }
 import ./sheet { range_in }
 import ./solver { solve }
 
@@ -87,9 +87,9 @@ test "both ends are those that solving again for each page gives" {
   var times_unlisted = 0
   for seed in 0..900 {
     sheet = match seed % 6 {
-      0 => small_sheet(seed)
-      1 => scribbled(seed, small_sheet(seed))
-      else => drawn_sheet(seed, 3)
+      0 => small_closed_sheet(seed)
+      1 => scribbled(seed, small_closed_sheet(seed))
+      else => tiny_vague_sheet(seed, 3)
     }
 
     outcome = conclude(solve(sheet))
@@ -110,26 +110,15 @@ fn needs_unlisted_arrow(sheet: Sheet, outcome: Outcome) -> Bool {
 
 test "the earliest page is right on large sheets too" {
   set_time_limit(120s)
-  sheet = large_sheet(each(0..24))
+  sheet = large_closed_sheet(each(0..24))
   page = conclude(solve(sheet)).degenerates_at?.low else panic("these entries agree")
   expect can_be_quiet_from(sheet, page)
   expect page == sheet.shape.first_page or not can_be_quiet_from(sheet, page - 1)
 }
 
-// The same entries on a closed grid, with blank cells where the edges were open.
-fn padded(sheet: Sheet, more: Int) -> Sheet {
-  shape = Shape {
-    columns: sheet.shape.columns + (if sheet.shape.is_right_open { more } else { 0 }),
-    rows: sheet.shape.rows + (if sheet.shape.is_top_open { more } else { 0 }),
-    first_page: sheet.shape.first_page,
-  }
-
-  resized(sheet, shape)
-}
-
 test "an open edge gives the pages that a larger closed grid of blank cells does" {
   set_time_limit(120s)
-  sheet = open_sheet_up_to(each(0..150), 3)
+  sheet = open_edged_sheet(each(0..150), 3)
   larger = padded(sheet, 7)
   wanted = conclude(solve(larger)).degenerates_at else panic("these entries agree")
 
@@ -143,7 +132,7 @@ test "an open edge gives the pages that a larger closed grid of blank cells does
 test "a fibration's range has the page of a drawn sequence, and goes with the heading" {
   set_time_limit(120s)
   seed = each(0..600)
-  (sheet, values) = fibration_up_to(seed, if seed < 10 { 12 } else { 5 }, [1, 2, 9999][seed % 3])
+  (sheet, values) = agreeing_fibration(seed, if seed < 10 { 12 } else { 5 }, [1, 2, 9999][seed % 3])
   first_page = sheet.shape.first_page
   acting = sheet.shape.ranks().filter(it => values[it] > 0)
   page = acting.map(it => it.order().1 + 1).max() else first_page

@@ -1,19 +1,82 @@
-// Sheets of any size and any kind, drawn from a seed.
+// Sheets of any size and any kind, drawn from a seed. Their entries agree, and Fibration is off,
+// unless a function's name or comment says otherwise.
 import random
 import ./chain { explain }
-import ./helpers { dimension }
+import ./helpers { dimension, total }
 import ./model { Tally, fates_of, tally }
 import ./range { Range }
 import ./shape { Quantity, Shape, Side }
-import ./sheet { Sheet }
+import ./sheet { Sheet, range_in }
 import ./solver { solve }
 import ./typing { max_entry }
 
-// Up to 6 by 6, with numbers so small that they often leave no slack.
-pub fn small_sheet(seed: Int) -> Sheet { agreeing_sheet(seed, 2, 6, [1, 2]) }
+// Up to 4 by 3 and closed, with entries on any page that are mostly ranges. They lie round a
+// sequence that's drawn page by page, and has no cell over `most`.
+pub fn tiny_vague_sheet(seed: Int, most: Int) -> Sheet {
+  var rng = random.new(seed), values = Tally()
+  shape = Shape { columns: 2 + rng.below(3), rows: 2 + rng.below(2), first_page: rng.below(3) }
+  for cell in shape.cells(shape.first_page) { values[:dimension(cell)] = rng.below(most + 1) }
+  for page in shape.first_page..shape.last_page() {
+    for cell in shape.cells(page) {
+      values[:dimension(cell.on_page(page + 1))] = values[:dimension(cell)]
+    }
 
-// With one edge open, or both.
-pub fn open_sheet_up_to(seed: Int, longest: Side) -> Sheet {
+    for cell in shape.cells(page).filter(it => shape.has_arrow_from(it)) {
+      ends = [cell, cell.target()].map(end => Quantity.dimension(end.on_page(page + 1)))
+      taken = rng.below(min(values[ends[0]], values[ends[1]]) + 1)
+      values[:rank(cell)] = taken
+      for end in ends { values[end] -= taken }
+    }
+  }
+
+  for n in 0..shape.diagonal_count() {
+    values[total(n)] = shape.diagonal(shape.last_page(), n).sum(cell => values[:dimension(cell)])
+  }
+
+  var sheet = Sheet { shape }, quantities = shape.quantities()
+  rng.shuffle(edit quantities)
+  for quantity in quantities[..rng.below(quantities.size)] {
+    (value, slack) = (values[quantity], most / 2 + 1)
+    (low, high) = (max(value - rng.below(slack), 0), value + rng.below(slack))
+    kinds = [Range.exactly(value), Range { low, high }, Range { low }, Range { high }, Range {}]
+    sheet.entries[quantity] = kinds[rng.below(kinds.size)]
+  }
+
+  sheet
+}
+
+// Up to 4 by 3 and closed, with all of its first page typed, which is also given as numbers. Three
+// more entries are typed at random, so it may be a contradiction.
+pub fn tiny_sheet_with_known_first_page(seed: Int) -> (Sheet, Tally) {
+  var rng = random.new(seed)
+  shape = Shape { columns: 2 + rng.below(3), rows: 2 + rng.below(2), first_page: rng.below(3) }
+  var sheet = Sheet { shape }, first = Tally()
+  for cell in shape.cells(shape.first_page) {
+    held = rng.below(if shape.first_page == 2 { 4 } else { 2 })
+    first[:dimension(cell)] = held
+    sheet.entries[:dimension(cell)] = Range.exactly(held)
+  }
+
+  others = shape.quantities().filter(it => not first.has(it))
+  for _ in 0..3 {
+    chosen = if rng.below(2) == 0 {
+      total(rng.below(shape.diagonal_count()))
+    } else {
+      others[rng.below(others.size)]
+    }
+
+    low = rng.below(2)
+    sheet.entries[chosen] = Range { low, high: low + rng.below(2) }
+  }
+
+  (sheet, first)
+}
+
+// Up to 6 by 6 and closed, with numbers so small that they often leave no slack.
+pub fn small_closed_sheet(seed: Int) -> Sheet { agreeing_sheet(seed, 2, 6, [1, 2]) }
+
+// Up to `longest` each way, with one edge open, or both.
+pub fn open_edged_sheet(seed: Int, longest: Side) -> Sheet {
   agreeing_sheet(
     seed,
     1,
@@ -24,8 +87,8 @@ pub fn open_sheet_up_to(seed: Int, longest: Side) -> Sheet {
   )
 }
 
-// Up to the largest grid, and the largest numbers that can be typed.
-pub fn large_sheet(seed: Int) -> Sheet {
+// Up to 12 by 12 and closed, with numbers up to the largest that can be typed.
+pub fn large_closed_sheet(seed: Int) -> Sheet {
   agreeing_sheet(seed, [1, 6, 10, 12][seed % 4], 12, [1, 3, 40, 4000])
 }
 
@@ -49,7 +112,7 @@ fn agreeing_sheet(
 }
 
 // A fibration, with one sequence that agrees with it. Its edges may be open.
-pub fn fibration_up_to(seed: Int, longest: Side, most: Int) -> (Sheet, Tally) {
+pub fn agreeing_fibration(seed: Int, longest: Side, most: Int) -> (Sheet, Tally) {
   var rng = random.new(seed)
   (columns, rows, first_page) = (1 + rng.below(longest), 1 + rng.below(longest), rng.below(3))
   (is_right_open, is_top_open) = (rng.below(3) == 0, rng.below(3) == 0)
@@ -81,6 +144,21 @@ pub fn fibration_up_to(seed: Int, longest: Side, most: Int) -> (Sheet, Tally) {
   }
 
   (Sheet { ..sheet, is_fibration: true }, values)
+}
+
+// Up to 4 by 4, with no number over 3 in its base or its fibre. It may be a contradiction.
+pub fn bounded_fibration(seed: Int) -> Sheet {
+  drawn = agreeing_fibration(seed, 4, 2).0
+  var sheet = if seed % 2 == 0 { drawn } else { scribbled(seed, drawn) }
+  for cell in sheet.shape.cells(sheet.shape.first_page).filter(it => it.p == 0 or it.q == 0) {
+    typed = range_in(sheet.entries, :dimension(cell))
+    sheet.entries[:dimension(cell)] = Range {
+      low: min(typed.low, 3),
+      high: min(typed.high else 3, 3),
+    }
+  }
+
+  sheet
 }
 
 // A fibration whose total space is nearly empty, so that each product feeds the next and the

@@ -1,4 +1,4 @@
-import ./drawing { scribbled, small_sheet }
+import ./drawing { scribbled, small_closed_sheet }
 import ./helpers { dimension, rank, sheet_of, total }
 import ./solver { solve }
 
@@ -38,7 +38,7 @@ test "any one of the blanks can be 0 without a contradiction" {
   set_time_limit(120s)
   var tried = 0
   for seed in 0..100 {
-    sheet = scribbled(seed, small_sheet(seed))
+    sheet = scribbled(seed, small_closed_sheet(seed))
     for blank in blanks(solve(sheet)) {
       expect not solve(with_zeros(sheet, [blank])).is_contradiction()
       tried += 1

@@ -1,6 +1,6 @@
 // The solver on fibrations. Sheets with the switch off are known to be solved exactly, so the slow
 // models here may solve those.
-import ./drawing { fibration_up_to, scribbled }
+import ./drawing { agreeing_fibration, bounded_fibration }
 import ./helpers { dimension, rank, sheet_of, total }
 import ./range { Range }
 import ./shape { Quantity, Shape }
@@ -16,7 +16,7 @@ test "every range holds in a sequence that agrees with the entries" {
   set_time_limit(120s)
   seed = each(0..600)
   (sheet, values) =
-    fibration_up_to(seed, if seed < 20 { 12 } else { 5 }, [1, 3, 90, 9999][seed % 4])
+    agreeing_fibration(seed, if seed < 20 { 12 } else { 5 }, [1, 3, 90, 9999][seed % 4])
   solution = solve(sheet)
   expect not solution.is_contradiction()
   for quantity in sheet.shape.quantities() {
@@ -27,21 +27,6 @@ test "every range holds in a sequence that agrees with the entries" {
   if sheet.shape.ranks().all(it => values[it] == 0) {
     expect judge(solution) is :none_has_to_act | :none_is_known
   }
-}
-
-// A small fibration that may be a contradiction, with no number over 3 in its base or its fibre.
-fn bounded_fibration(seed: Int) -> Sheet {
-  drawn = fibration_up_to(seed, 4, 2).0
-  var sheet = if seed % 2 == 0 { drawn } else { scribbled(seed, drawn) }
-  for cell in sheet.shape.cells(sheet.shape.first_page).filter(it => it.p == 0 or it.q == 0) {
-    typed = range_in(sheet.entries, :dimension(cell))
-    sheet.entries[:dimension(cell)] = Range {
-      low: min(typed.low, 3),
-      high: min(typed.high else 3, 3),
-    }
-  }
-
-  sheet
 }
 
 // Cuts an entry down to the least and the most of these numbers that it allows.
@@ -59,7 +44,8 @@ fn ends(sheet: Sheet, quantity: Quantity) -> (Int, Int) {
   (range.low, range.high else 9)
 }
 
-// The ticket's back and forth, done by typing each narrowed range into a sheet with the switch off.
+// A slow model, which narrows the first page by products and by sums in turn until nothing changes.
+// It gets the sums by typing each narrowed range into a sheet with the switch off.
 fn narrowed_by_hand(fibration: Sheet) -> Sheet? {
   var sheet = untied(fibration)
   cells = fibration.shape.cells(fibration.shape.first_page)

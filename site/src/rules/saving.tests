@@ -1,4 +1,4 @@
-import ./drawing { large_sheet }
+import ./drawing { large_closed_sheet }
 import ./examples { Example }
 import ./helpers { dimension, rank, total }
 import ./range { Range }
@@ -12,7 +12,8 @@ fn saved_with(quantity: Quantity, range: Range) -> Text {
 }
 
 test "a sheet reads back with its entries in order, so it gets the same reasons" {
-  for sheet in Example.all.map(it => it.sheet()) + List.filled_by(20, seed => large_sheet(seed)) {
+  for sheet in Example.all.map(it => it.sheet())
+      + List.filled_by(20, seed => large_closed_sheet(seed)) {
     read = read_sheet(json.encode(sheet)) else panic("the sheet was refused")
     expect read == sheet and read.entries.keys() == sheet.entries.keys()
   }

@@ -1,15 +1,17 @@
-import random
-import ./drawing { large_sheet, open_sheet_up_to, overstepped, scribbled, small_sheet }
-import ./editing { carried, resized }
-import ./helpers { dimension, rank, sheet_of, total }
+import ./drawing {
+  large_closed_sheet, open_edged_sheet, overstepped, scribbled, small_closed_sheet,
+  tiny_sheet_with_known_first_page,
+}
+import ./editing { carried }
+import ./helpers { dimension, padded, rank, sheet_of, total }
 import ./model { Fate, Tally, agrees, fates_of, tally, unlimited }
 import ./range { Count }
 import ./shape { Cell, Shape }
 import ./sums { diagonal_sums }
 
 // A slow model. It lists every sequence that has this first page, by trying every rank.
-fn every_sequence(shape: Shape, first: Map<Quantity, Int>) -> List<Map<Quantity, Int>> {
-  var found: List<Map<Quantity, Int>> = [first]
+fn every_sequence(shape: Shape, first: Tally) -> List<Tally> {
+  var found: List<Tally> = [first]
   for r in shape.first_page..shape.last_page() {
     for edit values in found {
       for c in shape.cells(r) {
@@ -34,7 +36,7 @@ fn every_sequence(shape: Shape, first: Map<Quantity, Int>) -> List<Map<Quantity,
   found
 }
 
-fn with_each_rank(values: Map<Quantity, Int>, r: Int, p: Int, q: Int) -> List<Map<Quantity, Int>> {
+fn with_each_rank(values: Tally, r: Int, p: Int, q: Int) -> List<Tally> {
   (from, to) = (dimension(r + 1, p, q), dimension(r + 1, p + r, q - (r - 1)))
   List.filled_by(min(values[from], values[to]) + 1, taken => {
     var next = copy values
@@ -46,29 +48,9 @@ fn with_each_rank(values: Map<Quantity, Int>, r: Int, p: Int, q: Int) -> List<Ma
 }
 
 // Draws a sheet whose first page is known, and lists every sequence that agrees with it.
-fn sheet_and_sequences(seed: Int) -> (Sheet, List<Map<Quantity, Int>>) {
-  var rng = random.new(seed)
-  shape = Shape { columns: 2 + rng.below(3), rows: 2 + rng.below(2), first_page: rng.below(3) }
-  var sheet = Sheet { shape }, first = Map<Quantity, Int>()
-  for cell in shape.cells(shape.first_page) {
-    held = rng.below(if shape.first_page == 2 { 4 } else { 2 })
-    first[:dimension(cell)] = held
-    sheet.entries[:dimension(cell)] = Range.exactly(held)
-  }
-
-  others = shape.quantities().filter(it => not first.has(it))
-  for _ in 0..3 {
-    chosen = if rng.below(2) == 0 {
-      total(rng.below(shape.diagonal_count()))
-    } else {
-      others[rng.below(others.size)]
-    }
-
-    low = rng.below(2)
-    sheet.entries[chosen] = Range { low, high: low + rng.below(2) }
-  }
-
-  (sheet, every_sequence(shape, first).filter(values => agrees(sheet, values)))
+fn sheet_and_sequences(seed: Int) -> (Sheet, List<Tally>) {
+  (sheet, first) = tiny_sheet_with_known_first_page(seed)
+  (sheet, every_sequence(sheet.shape, first).filter(values => agrees(sheet, values)))
 }
 
 fn network_holding(sheet: Sheet) -> Network {
@@ -142,18 +124,18 @@ fn expect_narrowest_ranges(sheet: Sheet) {
 
 test "ranges are as narrow as they can be, however little is known" {
   set_time_limit(120s)
-  expect_narrowest_ranges(small_sheet(each(0..1000)))
+  expect_narrowest_ranges(small_closed_sheet(each(0..1000)))
 }
 
 test "ranges are as narrow as they can be on large sheets" {
   set_time_limit(120s)
-  expect_narrowest_ranges(large_sheet(each(0..80)))
+  expect_narrowest_ranges(large_closed_sheet(each(0..80)))
 }
 
 test "a number just outside its range is a contradiction, with no needless blame" {
   set_time_limit(120s)
   seed = each(0..1000)
-  solution = solve(overstepped(seed, small_sheet(seed)) else return)
+  solution = solve(overstepped(seed, small_closed_sheet(seed)) else return)
   expect solution.is_contradiction()
   expect_no_needless_blame(solution)
 }
@@ -161,7 +143,7 @@ test "a number just outside its range is a contradiction, with no needless blame
 test "there's no needless blame on large sheets" {
   set_time_limit(120s)
   seed = each(0..80)
-  solution = solve(overstepped(seed, large_sheet(seed)) else return)
+  solution = solve(overstepped(seed, large_closed_sheet(seed)) else return)
   expect solution.is_contradiction()
   expect_no_needless_blame(solution)
 }
@@ -170,7 +152,7 @@ test "entries at random get the narrowest ranges, or no needless blame" {
   set_time_limit(120s)
   var contradictions = 0
   for seed in 0..1000 {
-    sheet = scribbled(seed, small_sheet(seed))
+    sheet = scribbled(seed, small_closed_sheet(seed))
     solution = solve(sheet)
     if solution.is_contradiction() {
       contradictions += 1
@@ -220,7 +202,7 @@ test "the largest sheet is solved" {
 test "with an open edge, ranges are as narrow as they can be, and there's no needless blame" {
   set_time_limit(120s)
   seed = each(0..600)
-  sheet = open_sheet_up_to(seed, if seed < 30 { 12 } else { 5 })
+  sheet = open_edged_sheet(seed, if seed < 30 { 12 } else { 5 })
   expect_narrowest_ranges(sheet)
   solution = solve(overstepped(seed, sheet) else return)
   expect solution.is_contradiction()
@@ -230,19 +212,13 @@ test "with an open edge, ranges are as narrow as they can be, and there's no nee
 test "an open edge gives the same answers as blank cells that go on" {
   set_time_limit(120s)
   seed = each(0..200)
-  drawn = open_sheet_up_to(seed, 4)
+  drawn = open_edged_sheet(seed, 4)
   sheet = if seed % 2 == 0 { drawn } else { scribbled(seed, drawn) }
-  shape = sheet.shape
-  padded = Shape {
-    columns: shape.columns + (if shape.is_right_open { 5 } else { 0 }),
-    rows: shape.rows + (if shape.is_top_open { 5 } else { 0 }),
-    first_page: shape.first_page,
-  }
-
-  (solution, wanted) = (solve(sheet), solve(resized(sheet, padded)))
+  (shape, larger) = (sheet.shape, padded(sheet, 5))
+  (solution, wanted) = (solve(sheet), solve(larger))
   expect solution.is_contradiction() == wanted.is_contradiction()
   for quantity in shape.quantities() {
-    place = carried(quantity, shape, padded) else panic("it has no place")
+    place = carried(quantity, shape, larger.shape) else panic("it has no place")
     expect (quantity, solution.range(quantity)) == (quantity, wanted.range(place))
   }
 }

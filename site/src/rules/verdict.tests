@@ -1,5 +1,5 @@
-import ./drawing { large_sheet, open_sheet_up_to }
-import ./helpers { dimension, drawn_sheet, total }
+import ./drawing { large_closed_sheet, open_edged_sheet, tiny_vague_sheet }
+import ./helpers { dimension, total }
 import ./range { Range, max_count }
 import ./shape { Shape }
 import ./sheet { range_in }
@@ -53,7 +53,7 @@ test "the verdict is the plain model's, and names no entry needlessly" {
   set_time_limit(120s)
   var times_named = 0
   for seed in 0..3000 {
-    if checked_verdict(drawn_sheet(seed, 3)) is :some_must_act(_, _) { times_named += 1 }
+    if checked_verdict(tiny_vague_sheet(seed, 3)) is :some_must_act(_, _) { times_named += 1 }
   }
 
   // Few sheets get this verdict, so make sure that enough of them were drawn.
@@ -64,7 +64,7 @@ test "the verdict is the plain model's on larger sheets too" {
   set_time_limit(120s)
   var times_named = 0
   for seed in 0..40 {
-    sheet = large_sheet(seed)
+    sheet = large_closed_sheet(seed)
 
     // A full sheet nearly always forces some particular arrow, and one diagonal seldom does.
     n = sheet.shape.diagonal_count() / 2
@@ -90,7 +90,7 @@ test "the verdict is the plain model's when arrows can cross an edge" {
   set_time_limit(120s)
   var times_named = 0
   for seed in 0..600 {
-    if checked_verdict(open_sheet_up_to(seed, 4)) is :some_must_act(_, _) { times_named += 1 }
+    if checked_verdict(open_edged_sheet(seed, 4)) is :some_must_act(_, _) { times_named += 1 }
   }
 
   expect times_named >= 20

@@ -2,7 +2,7 @@
 import json
 import test_tabs { css, open_tab }
 import ../page_helpers { StillTabRow, enter, fields_on, open_example, open_sheet, shown, summary }
-import ../rules/helpers { drawn_sheet }
+import ../rules/drawing { tiny_vague_sheet }
 import ../rules/solver { solve }
 import ./tab_row { TabRow }
 
@@ -63,7 +63,7 @@ test "during a contradiction, a narrowed rank shows just what was typed" {
 
 test "every field shows what's known, gives back its entry when picked, and saves nothing deduced" {
   set_time_limit(120s)
-  sheet = drawn_sheet(each(0..12), 3)
+  sheet = tiny_vague_sheet(each(0..12), 3)
   (tab, solution) = (open_sheet(sheet), solve(sheet))
   for page in sheet.shape.first_page..=sheet.shape.last_page() {
     fields = fields_on(tab, sheet.shape, page)
@@ -83,7 +83,7 @@ test "every field shows what's known, gives back its entry when picked, and save
 
 test "what's seen of a field and its heading calls a value forced only when it is" {
   set_time_limit(120s)
-  sheet = drawn_sheet(each(0..4), 3)
+  sheet = tiny_vague_sheet(each(0..4), 3)
   (tab, shape, solution) = (open_sheet(sheet), sheet.shape, solve(sheet))
   for (quantity, name) in fields_on(tab, shape, shape.first_page) {
     range = solution.range(quantity)

@@ -1,7 +1,7 @@
 // Everything fits, and nothing covers anything else.
 import test_tabs { BoundingBox, css }
 import ../page_helpers { StillTabRow, enter, fields_on, is_inside, open_sheet, shown, start_sheet }
-import ../rules/helpers { drawn_sheet }
+import ../rules/drawing { tiny_vague_sheet }
 import ../rules/shape { Quantity, Shape }
 import ../rules/sheet { Sheet }
 import ./tab_row { TabRow }
@@ -37,7 +37,7 @@ fn lettering(field: BoundingBox, quantity: Quantity, text: Str) -> BoundingBox {
 
 test "no number is cut off or covered by another field, even on a phone" {
   set_time_limit(120s)
-  sheet = drawn_sheet(each(0..4), each(9, 660, 6600))
+  sheet = tiny_vague_sheet(each(0..4), each(9, 660, 6600))
   tab = open_sheet(sheet)
   tab.resize(320, 800)
   for page in sheet.shape.first_page..=sheet.shape.last_page() {

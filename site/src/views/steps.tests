@@ -2,7 +2,7 @@
 import test_tabs { BrowserTab, css, open_tab }
 import ../page_helpers { StillTabRow, enter, open_example, open_sheet, start_sheet, turn_to }
 import ../rules/chain { explain, explain_clash }
-import ../rules/drawing { large_sheet, overstepped, small_sheet }
+import ../rules/drawing { large_closed_sheet, overstepped, small_closed_sheet }
 import ../rules/shape { Shape }
 import ../rules/solver { solve }
 import ./tab_row { TabRow }
@@ -71,7 +71,7 @@ fn expect_drawn(tab: BrowserTab, shape: Shape, chain: Chain) {
 
 test "each arrow that may act has a field, which shows its chain in full" {
   set_time_limit(120s)
-  sheet = small_sheet(each(0..8))
+  sheet = small_closed_sheet(each(0..8))
   (tab, shape, solution) = (open_sheet(sheet), sheet.shape, solve(sheet))
   for page in shape.first_page..shape.last_page() {
     turn_to(tab, shape, page)
@@ -91,8 +91,10 @@ test "each arrow that may act has a field, which shows its chain in full" {
 test "a drawn contradiction shows each blamed entry as it was typed, and its chain in full" {
   set_time_limit(120s)
   seed = each(0..12)
-  sheet =
-    overstepped(seed, if seed < 4 { large_sheet(seed) } else { small_sheet(seed) }) else return
+  sheet = overstepped(
+    seed,
+    if seed < 4 { large_closed_sheet(seed) } else { small_closed_sheet(seed) },
+  ) else return
   (tab, shape, solution) = (open_sheet(sheet), sheet.shape, solve(sheet))
   culprits = solution.culprits()
   expect tab.is_visible("These {culprits.size} entries contradict each other")
