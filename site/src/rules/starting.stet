@@ -12,6 +12,13 @@ pub type Factor { words: List<Text>, ranges: List<Range>, goes_on: Bool }
 
 // The sheet that New sheet starts. It's a blank grid if there's no base and no fibre.
 pub fn from_lists(base: Str, fibre: Str, totals: Str, first_page: FirstPage) -> Sheet {
+  // A fibration has no cell typed outside its base and its fibre.
+  claim if succeeds and result.is_fibration {
+    every quantity, _ in result.entries {
+      if quantity is :dimension(cell) { cell.page == first_page and (cell.p == 0 or cell.q == 0) }
+    }
+  }
+
   (base_words, fibre_words, total_words) = (words_of(base), words_of(fibre), words_of(totals))
   grid = if base_words.is_empty() and fibre_words.is_empty() {
     Sheet { shape: Shape { columns: 5, rows: 4, first_page } }
