@@ -13,7 +13,6 @@ pub type Place = title | field(Quantity)
 
 // The box whose typing isn't kept yet, and its text. The browser's `change` can't stand in for
 // these, since it goes by what the box held when it was picked, which may have been replaced since.
-// Writing `typed_in` draws every box again, so that's done only as an entry begins and ends.
 var typed_in: Place? = none
 var typing = ""
 
@@ -79,16 +78,23 @@ fn hear_key(place: Place, key: KeyEvent, text: Str) {
 }
 
 pub view KeptInput(place: Place, kept: Str, ...input) {
+  // Only such a box reads the typing, or else each key would draw every box again.
+  var may_have_typing = false
+
   <input
-    value={if @typed_in == place { @typing } else { kept }}
+    value={if @may_have_typing and @typed_in == place { @typing } else { kept }}
     on.input={
-      if @typed_in != place { @typed_in = place }
+      @may_have_typing = true
+      @typed_in = place
       @typing = value
     }
     // The browser's undo can also come from its menus, or from a field in a dialog.
     on.beforeinput={if event.input_type.starts_with("history") { event.prevent_default() }}
     on.keydown={hear_key(place, event, value)}
-    on.blur={leave()}
+    on.blur={
+      leave()
+      @may_have_typing = @typed_in == place
+    }
     // The browser can end an entry with no key and no blur, as when it fills in a suggestion.
     on.change={leave()}
     ...
